@@ -1,0 +1,20 @@
+# Notes
+
+## Open questions about the spec
+- **Can a run be roped off?** The spec doesn't say. If none could, a run into a far valley would
+  refill for as long as the lift out of that valley turned, and no such mountain could be won. If
+  all could, no cleared run would ever refill. So some runs have a gate, which the sweep shuts, and
+  the rest have none.
+- **Should progress be saved?** The spec doesn't ask for it, so the game touches no files. Plans and
+  best scores last until it's quit, and every mountain can be played from the start.
+
+## Rules that must always hold
+1. My plan never wins if, at any time, a place that could hold a skier has no way home, and I'm
+   never told that a skier is stranded who could still get home.
+2. A run that I've cleared counts as occupied again if anyone can still enter it. Skiers never just
+   vanish from the map.
+3. When I've won, nobody is left on the mountain at dusk, and nobody was on a run in shadow.
+4. My patrollers go only by runs and working lifts, and ski the whole of each run that they clear.
+5. Every mountain can be won, and its par can be reached.
+6. Keeping a run open longer never scores less, and a plan that loses scores nothing.
+7. Arranging my plan never doubles a job, or loses one that I didn't remove.

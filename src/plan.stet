@@ -1,0 +1,67 @@
+// The player's plan: which patroller closes which route, in what order, and after what wait.
+import ./mountain { Mountain }
+
+// A lane is a patroller's position in the mountain's list. The patroller goes to the start of the
+// route, waits there for `wait` ticks, and then closes it.
+pub data Job { route: Size, lane: Size, wait: Size = 0 }
+
+// Only the order of the jobs within each lane matters.
+pub type Plan { pub readonly jobs: List<Job> = [] }
+  // No route is closed twice.
+  claim every i in 0..@jobs.size {
+    every j in 0..i { @jobs[i].route != @jobs[j].route }
+  }
+
+pub fn Plan.new() -> Plan { Plan {} }
+
+pub fn Plan.lane(self, lane: Size) -> List<Job> { @jobs.filter(job => job.lane == lane) }
+
+pub fn Plan.job_for(self, route: Size) -> Job? { @jobs.first_where(job => job.route == route) }
+
+pub fn Plan.remove(edit self, route: Size) {
+  claim every job: Job {
+    @jobs.has(job) == ((old @jobs).has(job) and job.route != route)
+  }
+
+  if @jobs.find_where(job => job.route == route) is some(at) { _ = @jobs.remove(at) }
+}
+
+// Puts a job at a position in its lane, or at the end if the lane is shorter than that. It replaces
+// any other job for its route, which isn't counted in the position.
+pub fn Plan.put(edit self, job: Job, position: Size) {
+  claim @jobs.has(job)
+  claim every other: Job {
+    if other.route != job.route { @jobs.has(other) == (old @jobs).has(other) }
+  }
+
+  @remove(job.route)
+  var at = 0, passed = 0
+  while at < @jobs.size and passed < position {
+    if @jobs[at].lane == job.lane { passed += 1 }
+    at += 1
+  }
+
+  @jobs.insert(at, job)
+}
+
+// Reads a plan that's written in the program, with a text for each lane. That has the keys of its
+// jobs, and a dot for each tick of waiting, as in "..1ba".
+pub fn written(area: Mountain, lanes: [Str]) -> Plan {
+  require lanes.size <= area.patrollers.size
+
+  var plan = Plan.new()
+  for lane, keys in lanes {
+    var wait = 0
+    for key in keys.chars {
+      if key == '.' {
+        wait += 1
+      } else {
+        route = area.route_with_key(key) else panic("{area.name} has no route {key}")
+        plan.put(Job { route, lane, wait }, plan.jobs.size)
+        wait = 0
+      }
+    }
+  }
+
+  plan
+}

@@ -1,0 +1,110 @@
+// Works out where a plan takes each patroller, and so when each route is closed. Skiers never hold
+// a patroller up, so they aren't here.
+import ./mountain { Mountain, village }
+import ./plan { Job, Plan }
+
+// A patroller who travels by a route leaves it as it is. Waiting is for the job on that route.
+pub type Activity = travel | wait | close
+
+pub data Leg { activity: Activity, route: Size, start: Size, end: Size }
+
+pub type Progress = working | home | stuck
+
+// One patroller's evening, which has got as far as `place` at tick `end`. `jobs_left` is in order.
+pub data Shift {
+  legs: List<Leg> = [],
+  place: Size,
+  end: Size = 0,
+  jobs_left: List<Job>,
+  progress: Progress = :working,
+}
+
+// `closings` has the tick at which each route's closing job starts, if it ever does. A schedule may
+// run on past dusk.
+pub data Schedule { shifts: List<Shift>, closings: List<Size?> }
+
+pub fn schedule(area: Mountain, jobs: Plan) -> Schedule {
+  var shifts = List.filled_by(area.patrollers.size, lane => Shift {
+    place: area.patrollers[lane].post,
+    jobs_left: jobs.lane(lane),
+  })
+
+  var closings = List<Size?>.filled(area.routes.size, none)
+
+  // The patroller who is furthest behind always moves next, so every earlier closing is known.
+  while furthest_behind(shifts) is some(lane) { shifts[lane].advance(area, edit closings) }
+
+  Schedule { shifts, closings }
+}
+
+fn furthest_behind(shifts: [Shift]) -> Size? {
+  lane = try shifts.find_min_by(shift => (shift.progress is not :working, shift.end))
+  if shifts[lane].progress is :working { lane } else { none }
+}
+
+// Does the next job if it starts here. Otherwise goes one route toward it, or toward home.
+fn Shift.advance(edit self, area: Mountain, edit closings: List<Size?>) {
+  next = @jobs_left.first()
+  goal = if next is some(job) { area.routes[job.route].from } else { village }
+  if @place != goal {
+    match first_route(area, usable_routes(area, closings, @end), @place, goal) {
+      some(route) => @follow(area, :travel, route)
+      none => @progress = :stuck
+    }
+  } else if next is some(job) {
+    @wait_for(job)
+    closings[job.route] = @end
+    @follow(area, :close, job.route)
+    _ = @jobs_left.remove(0)
+  } else {
+    @progress = :home
+  }
+}
+
+fn Shift.wait_for(edit self, job: Job) {
+  if job.wait == 0 { return }
+  @legs.push(Leg { activity: :wait, route: job.route, start: @end, end: @end + job.wait })
+  @end += job.wait
+}
+
+fn Shift.follow(edit self, area: Mountain, activity: Activity, route: Size) {
+  arrival = @end + area.routes[route].ticks
+  @legs.push(Leg { activity, route, start: @end, end: arrival })
+  @place = area.routes[route].to
+  @end = arrival
+}
+
+// Patrollers can pass any gate, and can ride a lift up to and including its last chair.
+fn usable_routes(area: Mountain, closings: [Size?], now: Size) -> List<Bool> {
+  List.filled_by(area.routes.size, route => {
+    area.routes[route].kind.is_run or not (closings[route] is some(closed) and closed < now)
+  })
+}
+
+// Returns the first route of the quickest way. A tie goes to the route that's listed first.
+fn first_route(area: Mountain, is_usable: [Bool], from: Size, goal: Size) -> Size? {
+  ticks_left = ticks_to(area, is_usable, goal)
+  quickest = try ticks_left[from]
+  for index, route in area.routes {
+    if is_usable[index] and route.from == from and ticks_left[route.to] == quickest - route.ticks {
+      return index
+    }
+  }
+
+  panic("a place that has a way to the goal has a first route")
+}
+
+// Returns how long each place is from the goal, by the Bellman-Ford method.
+fn ticks_to(area: Mountain, is_usable: [Bool], goal: Size) -> List<Int?> {
+  var best = List<Int?>.filled(area.places.size, none)
+  best[goal] = 0
+  for _ in 1..area.places.size {
+    for index, route in area.routes {
+      if not is_usable[index] { continue }
+      ticks = route.ticks + (best[route.to] else continue)
+      if not (best[route.from] is some(known) and known <= ticks) { best[route.from] = ticks }
+    }
+  }
+
+  best
+}

@@ -1,0 +1,41 @@
+// Small mountains and plans for the tests, drawn from a seed.
+import random
+import ./mountain { Kind, Mountain, Patroller, Place, Route }
+import ./plan { Job, Plan }
+
+// Lifts lead away from home and runs toward it, except for a few that could go anywhere.
+pub fn any_mountain(edit rng: random.Rng) -> Mountain {
+  count = rng.between(2, 4)
+  var routes = List<Route>()
+  for upper in 1..count {
+    for _ in 0..rng.between(1, 3) {
+      kind = Kind.all[rng.below(Kind.all.size)]
+      lower = rng.below(if rng.below(6) == 0 { count } else { upper })
+      (from, to) = if kind.is_run { (upper, lower) } else { (lower, upper) }
+      routes.push(Route { name: "Route", kind, from, to, ticks: rng.between(1, 3) })
+    }
+  }
+
+  Mountain {
+    name: "Sample",
+    places: List.filled(count, Place { name: "Place", east: 0, height: 0 }),
+    routes,
+    patrollers: List.filled_by(rng.between(1, 3), _ => Patroller {
+      name: "Pat",
+      post: rng.below(count),
+    }),
+    dusk: rng.between(0, 30),
+  }
+}
+
+// Most plans have a job for every route.
+pub fn any_plan(edit rng: random.Rng, area: Mountain) -> Plan {
+  var jobs = Plan.new()
+  for route in 0..area.routes.size {
+    if rng.below(20) == 0 { continue }
+    job = Job { route, lane: rng.below(area.patrollers.size), wait: rng.below(3) }
+    jobs.put(job, rng.below(route + 1))
+  }
+
+  jobs
+}

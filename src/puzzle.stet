@@ -1,0 +1,25 @@
+// A mountain that's known to be winnable.
+import ./evening { play_out }
+import ./mountain { Mountain }
+import ./plan { Plan }
+
+// `lesson` introduces what's new on this mountain.
+pub type Puzzle {
+  pub readonly area: Mountain,
+  pub readonly lesson: Text,
+  pub readonly known_plan: Plan,
+  pub readonly par: Int,
+}
+  claim play_out(@area, @known_plan).verdict == :won(@par)
+
+// The game's puzzles are constants, so a known plan that loses stops the build.
+pub fn Puzzle.new(take area: Mountain, lesson: Str, lanes: [Str]) -> Puzzle {
+  known_plan = plan.written(area, lanes)
+  :won(par) = play_out(area, known_plan).verdict else panic("{area.name}'s known plan loses")
+  Puzzle { area, lesson, known_plan, par }
+}
+
+// Any win earns a star, nine tenths of par earns two, and par earns three.
+pub fn Puzzle.stars(self, score: Int) -> Size {
+  if score >= @par { 3 } else if score * 10 >= @par * 9 { 2 } else { 1 }
+}

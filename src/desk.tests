@@ -1,0 +1,101 @@
+import ./resort
+
+fn with_jobs(stage: Size, keys: Str) -> Desk {
+  var work = Desk.new(resort.puzzles[stage])
+  for key in keys.chars { work.press(key) }
+  work
+}
+
+fn Desk.press(edit self, key: Char) {
+  @place(@stage.area.route_with_key(key) else panic("there's no such route"))
+}
+
+// Writes the lanes as `plan.written` reads them, with a ^ at the cursor.
+fn Desk.lanes(self) -> List<Text> {
+  List.filled_by(@stage.area.patrollers.size, lane => {
+    var line = ""
+    for position, job in @plan.lane(lane) {
+      if @cursor == Cursor { lane, passed: position } { line.add("^") }
+      line.add("{".".repeat(job.wait)}{@stage.area.key(job.route)}")
+    }
+
+    if @cursor == Cursor { lane, passed: @plan.lane(lane).size } { line + "^" } else { line }
+  })
+}
+
+test "a job goes after the cursor, and moves if it's already placed" {
+  var work = with_jobs(2, "1ab")
+  work.move_cursor(-2)
+  work.press('c')
+  expect work.lanes() == ["1c^ab", ""]
+  work.press('1')
+  expect work.lanes() == ["c1^ab", ""]
+  work.change_wait(1)
+  work.change_lane(1)
+  work.press('1')
+  expect work.lanes() == ["cab", ".1^"]
+}
+
+test "the selected job can be reordered, delayed and removed" {
+  var work = with_jobs(0, "1ab")
+  work.reorder(1)
+  work.reorder(-1)
+  work.change_wait(-1)
+  expect work.lanes() == ["1b^a"]
+  for _ in 0..20 { work.change_wait(1) }
+  expect work.lanes() == ["1......b^a"]
+  work.remove()
+  expect work.lanes() == ["1^a"]
+}
+
+test "undo skips a key that changed nothing" {
+  var work = with_jobs(0, "1bb")
+  work.undo()
+  expect work.lanes() == ["1^"]
+}
+
+test "only a win sets the best score, and a worse plan doesn't lower it" {
+  expect with_jobs(0, "1ab").best is none
+  var work = with_jobs(0, "1ba")
+  expect work.best == 30
+  work.change_wait(1)
+  work.change_wait(-1)
+  work.clear()
+  expect work.best == 35
+}
+
+type Step = Int where -1 <= it <= 1
+type RouteIndex = Int where 0 <= it <= 5
+type Action = place(RouteIndex) | lane(Step) | move(Step) | reorder(Step) | wait(Step) | remove
+
+test "edits keep every job that wasn't removed, and undo retraces them" (actions: List<Action>) {
+  var work = with_jobs(2, ""), placed = Set<Int>(), history = List<List<Text>>()
+  for action in actions {
+    before = work.lanes()
+    match action {
+      :place(route) => {
+        work.place(route)
+        placed.add(route)
+      }
+      :lane(step) => work.change_lane(step)
+      :move(step) => work.move_cursor(step)
+      :reorder(step) => work.reorder(step)
+      :wait(step) => work.change_wait(step)
+      :remove => {
+        if work.selected() is some(job) { _ = placed.swap_remove(job.route) }
+        work.remove()
+      }
+    }
+
+    expect work.plan.jobs.map(job => Int(job.route)).sorted() == placed.keys().sorted()
+    expect work.lanes().join("").count("^") == 1
+    if work.lanes().join("/").replace("^", "") != before.join("/").replace("^", "") {
+      history.push(before)
+    }
+  }
+
+  while history.pop() is some(earlier) {
+    work.undo()
+    expect work.lanes() == earlier
+  }
+}

@@ -6,7 +6,7 @@ import io
 import screen_io { ScreenIo }
 import terminal
 import extra/term_ui as ui
-import ./mountain { Mountain }
+import ./desk { Desk }
 import ./resort
 import ./view
 
@@ -17,10 +17,10 @@ data Options is cli.Cli {}
 const time_to_stop = 5s
 
 // Takes over the terminal, runs the view until it ends, and then puts the terminal back.
-fn run_on_screen(edit app: Mountain) -> ui.Ending {
+fn run_on_screen(edit app: Desk) -> ui.Ending {
   (ending, received) = terminal.full_screen(time_to_stop, screen => with ScreenIo = screen.io() {
     ui.run(edit app, (edit draft, edit provider) => with ui.View = edit provider {
-      view.show(draft)
+      view.show(edit draft)
     })
   })
 
@@ -31,7 +31,7 @@ fn run_on_screen(edit app: Mountain) -> ui.Ending {
 
 fn main() -> u8 {
   _ = cli.read<Options>("last-chair-down") catch e { return cli.report(e) }
-  var app = resort.larch_hill()
+  var app = Desk.new(resort.puzzles[0])
   ending = run_on_screen(edit app) catch e {
     return io.report(1, "last-chair-down: can't use the terminal: {e}")
   }

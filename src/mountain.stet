@@ -14,10 +14,10 @@ pub const village = 0
 pub data Place { name: Text, east: Percent, height: Percent }
 
 // `shuts` says whether the closing job stops skiers from entering.
-pub table Kind | is_run: Bool | shuts: Bool {
-  open_run     | true         | false
-  gated_run    | true         | true
-  lift         | false        | true
+pub table Kind | is_run: Bool | shuts: Bool | label: Str {
+  open_run     | true         | false       | "open"
+  gated_run    | true         | true        | "gate"
+  lift         | false        | true        | "lift"
 }
 
 // A run or a lift, which goes one way between two places.

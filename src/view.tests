@@ -1,9 +1,58 @@
 // A Session runs the view with no terminal.
 import ./resort
 
-test "the screen lists the closing jobs" {
-  var session = ui.Session.new((80, 24))
-  frame =
-    session.render((edit provider) => with ui.View = edit provider { show(resort.larch_hill()) })
-  expect frame.text().contains("1 Larch Chair") and frame.text().contains("b Meadow")
+const up = "\x1b[A"
+const down = "\x1b[B"
+const left = "\x1b[D"
+
+// Returns the screen after these keys are typed on a mountain, which is numbered from 1.
+fn screen(mountain: Size, keys: Str) -> Text {
+  var work = Desk.new(resort.puzzles[mountain - 1]), session = ui.Session.new((80, 24))
+  session.send_keys(keys)
+  session.render((edit provider) => with ui.View = edit provider { show(edit work) }).text()
+}
+
+// Returns a patroller's lane, without its blanks and dashes.
+fn lane(shown: Str, name: Str) -> Text {
+  row = shown.lines().first_where(line => line.trim_prefix("▸").trim().starts_with(name))
+  (row else panic("there's no such lane")).replace(" ", "").replace("╌", "")
+}
+
+test "a new mountain shows its jobs and its lesson" {
+  expect screen(1, "").contains("1 Larch Chair  lift 10m")
+  expect screen(1, "").contains("Close the lift first")
+  expect screen(1, "1").contains("Still to place: a b")
+}
+
+test "a win shows its score and stars" {
+  expect screen(1, "1ba").contains("Everyone is home! ★☆☆  Score 30. Sweep later to reach 50.")
+  expect screen(1, "1+=ba").contains("Everyone is home! ★★★  Score 50. That's par.")
+  expect screen(1, "1baX").contains("best 30 ★☆☆")
+}
+
+test "a loss says when and why" {
+  expect screen(1, "b")
+    .contains("15:10 Meadow (b) fills again, as skiers can still reach Larch Top.")
+  expect screen(4, "2").contains("15:20 A skier could be at Knoll, with no way home.")
+  expect screen(2, "1b2")
+    .contains("15:10 Ada is stuck at Village: no lift leads to Rock Chair (2).")
+  expect screen(1, "1+++ba")
+    .contains("15:35 It's dusk, and a skier could still be on Home Run (a).")
+}
+
+test "a lane shows travel, waits and jobs" {
+  expect lane(screen(1, "b++"), "Ada") == "▸Ada↗··▸bMeadow↘⌂"
+  expect lane(screen(1, "1ab"), "Ada") == "▸Ada▏1LarchChair↘▏a✗▸b│"
+}
+
+test "the keys rearrange the lanes" {
+  expect screen(1, "1ab[").contains("Everyone is home!")
+  expect screen(1, "1ab{left}]").contains("Everyone is home!")
+  expect screen(1, "1ba+++-").contains("Score 40")
+  expect screen(1, "1bax\x7fu").contains("Still to place: a\n")
+  expect lane(screen(3, "1{down}a{up}"), "Bo").contains("▏a")
+}
+
+test "a job that's far past dusk is scrolled into sight" {
+  expect lane(screen(1, "1++++++b++++++a++++++"), "Ada").ends_with("·▸a")
 }

@@ -1,0 +1,100 @@
+// The screen on which a plan is made, and its keys.
+import extra/term_ui as ui
+import extra/tui { Frame, Run, Style }
+import ./desk { Desk }
+import ./evening { Evening }
+import ./lanes_view
+import ./mountain { clock_time, minutes_per_tick }
+import ./palette
+import ./report
+
+const job_list_columns = 32
+
+pub fn show(edit work: Desk) {
+  draw(work)
+  handle_edits(edit work)
+}
+
+fn draw(work: Desk) {
+  played = work.evening()
+  heading(work)
+  ui.canvas(width: :fixed(job_list_columns), (edit frame) => draw_job_list(edit frame, work))
+  lane_rows = lanes_view.ruler_rows + work.stage.area.patrollers.size
+  ui.canvas(height: :fixed(lane_rows), (edit frame) => lanes_view.draw(edit frame, work, played))
+  ui.column(height: :fixed(2), () => status(work, played))
+  key_line([
+    ("a-z 1-9", "place job"),
+    ("↑↓←→", "select"),
+    ("[ ]", "reorder"),
+    ("+ -", "wait"),
+    ("x", "remove"),
+    ("u", "undo"),
+  ])
+  key_line([("X", "clear"), ("q", "quit")])
+}
+
+fn heading(work: Desk) {
+  area = work.stage.area
+  best = if work.best is some(score) {
+    "best {score} {report.stars(work.stage.stars(score))}  "
+  } else {
+    ""
+  }
+
+  ui.row(() => {
+    ui.label(" {area.name}", style: palette.strong)
+    ui.spacer()
+    ui.label("{best}par {work.stage.par}  dusk {clock_time(area.dusk)} ")
+  })
+}
+
+fn draw_job_list(edit frame: Frame, work: Desk) {
+  area = work.stage.area
+  for index, route in area.routes {
+    job = work.plan.job_for(index)
+    style = Style { reverse: job is not none and job == work.selected() }
+    minutes = "{route.ticks * minutes_per_tick}".pad_start(2)
+    frame.put(1, index, "{area.key(index)}", palette.key)
+    frame.put(3, index, route.name, style)
+    frame.put(16, index, "{route.kind.label} {minutes}m", palette.quiet)
+    if job is some(placed) {
+      frame.put(25, index, area.patrollers[placed.lane].name.first_bytes(1), Style {})
+    }
+  }
+}
+
+fn status(work: Desk, played: Evening) {
+  if work.plan.jobs.is_empty() { return ui.text(work.stage.lesson) }
+  ui.styled_text([report.verdict(work.stage, work.plan, played)], wraps: false)
+}
+
+pub fn key_line(keys: [(Str, Str)]) {
+  var runs = List<Run>()
+  for (key, action) in keys {
+    runs.push(Run { text: key, style: palette.key })
+    runs.push(Run { text: " {action}  ", style: palette.quiet })
+  }
+
+  ui.styled_text(runs, wraps: false)
+}
+
+fn handle_edits(edit work: Desk) {
+  for route in 0..work.stage.area.routes.size {
+    if ui.is_pressed(:char(work.stage.area.key(route))) { work.place(route) }
+  }
+
+  if ui.is_pressed(:up) { work.change_lane(-1) }
+  if ui.is_pressed(:down) { work.change_lane(1) }
+  if ui.is_pressed(:left) { work.move_cursor(-1) }
+  if ui.is_pressed(:right) { work.move_cursor(1) }
+  if ui.is_pressed(:char('[')) { work.reorder(-1) }
+  if ui.is_pressed(:char(']')) { work.reorder(1) }
+  if ui.is_pressed(:char('+')) or ui.is_pressed(:char('=')) { work.change_wait(1) }
+  if ui.is_pressed(:char('-')) { work.change_wait(-1) }
+  if ui.is_pressed(:char('x')) or ui.is_pressed(:backspace) or ui.is_pressed(:delete) {
+    work.remove()
+  }
+
+  if ui.is_pressed(:char('X')) { work.clear() }
+  if ui.is_pressed(:char('u')) { work.undo() }
+}

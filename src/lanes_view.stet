@@ -1,0 +1,120 @@
+// Draws the plan as a lane for each patroller, under a ruler of the time.
+import extra/tui { Frame, Style }
+import ./desk { Desk }
+import ./evening { Evening }
+import ./mountain { Mountain, clock_time }
+import ./palette
+import ./patrol { Leg, Shift }
+
+pub const ruler_rows = 2
+const name_columns = 6
+const ticks_after_dusk = 2
+
+// A piece of a lane, with its column counted from the first tick. `job` is its route, if it's a
+// job.
+type Bar { column: Int, text: Text, style: Style, job: Size? = none }
+
+pub fn draw(edit frame: Frame, work: Desk, played: Evening) {
+  area = work.stage.area
+  selected = work.selected()?.route
+  tick_width = max((frame.columns - name_columns) / (area.dusk + ticks_after_dusk), 2)
+  lanes = played.schedule.shifts.map(shift => bars(area, shift, tick_width, selected))
+
+  // A plan that runs far past dusk scrolls, to keep the selected job in sight.
+  var left = name_columns
+  for bar in lanes[work.cursor.lane] {
+    if bar.job is not none and bar.job == selected {
+      left = min(left, frame.columns - bar.column - bar.text.char_count())
+    }
+  }
+
+  draw_ruler(edit frame, area, played, left, tick_width)
+  for lane, pieces in lanes {
+    row = ruler_rows + lane
+    frame.put(left + area.dusk * tick_width, row, "│", palette.quiet)
+    for bar in pieces { frame.put(left + bar.column, row, bar.text, bar.style) }
+
+    is_current = lane == work.cursor.lane
+    name = "{if is_current { "▸" } else { " " }}{area.patrollers[lane].name}"
+    style = Style { bold: is_current, reverse: is_current and selected is none }
+    frame.put(0, row, name.pad_end(name_columns), style)
+  }
+}
+
+fn draw_ruler(edit frame: Frame, area: Mountain, played: Evening, left: Int, tick_width: Int) {
+  dusk_column = left + area.dusk * tick_width
+  ticks_per_label = if tick_width >= 7 { 1 } else if tick_width >= 4 { 2 } else { 3 }
+  frame.put(left, 1, "─".repeat(dusk_column - left) + "┐", palette.quiet)
+  for tick in 0..area.dusk by ticks_per_label {
+    column = left + tick * tick_width
+    frame.put(column, 1, "┴", palette.quiet)
+    if column + 5 < dusk_column { frame.put(column - 2, 0, clock_time(tick), palette.quiet) }
+  }
+
+  frame.put(dusk_column - 1, 0, "dusk", Style { color: :magenta })
+  if played.verdict is :lost(tick, _) { frame.put(left + tick * tick_width, 1, "!", palette.alarm) }
+}
+
+fn bars(area: Mountain, shift: Shift, tick_width: Int, selected: Size?) -> List<Bar> {
+  var pieces = shift.legs.map(leg => leg_bar(area, leg, tick_width, selected))
+  column = shift.end * tick_width
+  pieces.push(
+    if shift.progress is :home {
+      Bar { column, text: "⌂", style: Style {} }
+    } else {
+      Bar { column, text: "✗", style: palette.alarm }
+    }
+  )
+
+  // These are the jobs that a stuck patroller never gets to.
+  for position, job in shift.jobs_left {
+    pieces.push(job_bar(area, job.route, column + 2 + 2 * position, 2, :red, selected))
+  }
+
+  pieces
+}
+
+fn leg_bar(area: Mountain, leg: Leg, tick_width: Int, selected: Size?) -> Bar {
+  column = leg.start * tick_width
+  width = (leg.end - leg.start) * tick_width
+  is_run = area.routes[leg.route].kind.is_run
+  match leg.activity {
+    :wait => Bar {
+      column,
+      text: "·".pad_end(tick_width).repeat(leg.end - leg.start),
+      style: Style {},
+    }
+    :travel => Bar {
+      column,
+      text: "{if is_run { "↘" } else { "↗" }}{"╌".repeat(width - 1)}",
+      style: palette.quiet,
+    }
+    :close => {
+      color = if is_run { palette.run_job } else { palette.lift_job }
+      job_bar(area, leg.route, column, width, color, selected)
+    }
+  }
+}
+
+fn job_bar(
+  area: Mountain,
+  route: Size,
+  column: Int,
+  width: Int,
+  color: tui.Color,
+  selected: Size?,
+) -> Bar {
+  is_selected = selected == route
+  short = "{if is_selected { "▸" } else { "▏" }}{area.key(route)}"
+  long = "{short} {area.routes[route].name}"
+  Bar {
+    column,
+    text: (if long.char_count() <= width { long } else { short }).pad_end(width),
+    style: Style {
+      color: if is_selected { :usual } else { color },
+      bold: is_selected,
+      reverse: true,
+    },
+    job: route,
+  }
+}

@@ -1,0 +1,67 @@
+// Says in words how a plan turns out.
+import extra/tui { Run, Style }
+import ./evening { Evening, Trouble }
+import ./mountain { Mountain, clock_time }
+import ./palette
+import ./plan { Plan }
+import ./puzzle { Puzzle }
+
+pub fn verdict(stage: Puzzle, jobs: Plan, played: Evening) -> Run {
+  missing = unplaced_keys(stage.area, jobs)
+  match played.verdict {
+    :won(score) => Run {
+      text: "Everyone is home! {stars(stage.stars(score))}  Score {score}. {advice(stage, score)}",
+      style: palette.success,
+    }
+    :lost(_, :unfinished(_)) if not missing.is_empty() => Run {
+      text: "No trouble so far. Still to place: {missing.join(" ")}",
+      style: Style {},
+    }
+    :lost(tick, trouble) => Run {
+      text: "! {clock_time(tick)} {describe(stage.area, played, trouble)}",
+      style: palette.alarm,
+    }
+  }
+}
+
+pub fn stars(count: Size) -> Text { "★".repeat(count) + "☆".repeat(3 - count) }
+
+fn advice(stage: Puzzle, score: Int) -> Text {
+  if score > stage.par { return "That beats par!" }
+  if score == stage.par { "That's par." } else { "Sweep later to reach {stage.par}." }
+}
+
+fn unplaced_keys(area: Mountain, jobs: Plan) -> List<Text> {
+  var keys = List<Text>()
+  for route in 0..area.routes.size {
+    if jobs.job_for(route) is none { keys.push("{area.key(route)}") }
+  }
+
+  keys
+}
+
+fn describe(area: Mountain, played: Evening, trouble: Trouble) -> Text {
+  match trouble {
+    :stranded(place) => "A skier could be at {area.places[place].name}, with no way home."
+    :refilled(route) => {
+      top = area.places[area.routes[route].from].name
+      "{route_name(area, route)} fills again, as skiers can still reach {top}."
+    }
+    :stuck(lane) => {
+      shift = played.schedule.shifts[lane]
+      goal = if shift.jobs_left.first() is some(job) {
+        "to {route_name(area, job.route)}"
+      } else {
+        "home"
+      }
+
+      "{area.patrollers[lane].name} is stuck at {area.places[shift.place].name}: no lift leads {goal}."
+    }
+    :unfinished(route) => "It's dusk, and a skier could still be on {route_name(area, route)}."
+    :late(lane) => "It's dusk, and {area.patrollers[lane].name} isn't home."
+  }
+}
+
+fn route_name(area: Mountain, route: Size) -> Text {
+  "{area.routes[route].name} ({area.key(route)})"
+}

@@ -1,4 +1,5 @@
-// The player's work on one mountain: the plan, the cursor in its lanes, and the best score so far.
+// The player's work on one mountain: the plan, the cursor in its lanes, the time that's being
+// looked at, and the best score so far.
 import ./evening { Evening, play_out }
 import ./plan { Job, Plan }
 import ./puzzle { Puzzle }
@@ -7,12 +8,16 @@ import ./puzzle { Puzzle }
 // a new job goes after it.
 pub data Cursor { lane: Size = 0, passed: Size = 0 }
 
+type Playback = following_cursor | playing | paused
+
 data Draft { plan: Plan, cursor: Cursor }
 
 pub type Desk {
   pub readonly stage: Frozen<Puzzle>,
   pub readonly plan: Plan = Plan.new(),
   pub readonly cursor: Cursor = Cursor {},
+  pub readonly clock: Size = 0,
+  playback: Playback = :following_cursor,
   pub readonly best: Int? = none,
   // The screen copies the whole game at each key, so the steps to undo are shared.
   past: List<Frozen<Draft>> = [],
@@ -30,11 +35,13 @@ pub fn Desk.selected(self) -> Job? {
 pub fn Desk.change_lane(edit self, step: Int) {
   lane = (@cursor.lane + step).floor_mod(@stage.area.patrollers.size)
   @cursor = Cursor { lane, passed: @plan.lane(lane).size }
+  @follow_cursor()
 }
 
 pub fn Desk.move_cursor(edit self, step: Int) {
   passed = @cursor.passed + step
   if 0 <= passed <= @plan.lane(@cursor.lane).size { @cursor.passed = passed }
+  @follow_cursor()
 }
 
 // Puts a route's job after the cursor. A job that's already in the plan moves, with its wait.
@@ -70,6 +77,7 @@ pub fn Desk.clear(edit self) { @adopt(Plan.new(), Cursor {}) }
 pub fn Desk.undo(edit self) {
   earlier = @past.pop() else return
   (@plan, @cursor) = (earlier.plan, earlier.cursor)
+  @follow_cursor()
 }
 
 fn Desk.put(edit self, job: Job, position: Size) {
@@ -89,4 +97,48 @@ fn Desk.adopt(edit self, take changed: Plan, cursor: Cursor) {
 
   (@plan, @cursor) = (changed, cursor)
   if @evening().verdict is :won(score) { @best = max(score, @best else score) }
+  @follow_cursor()
 }
+
+// Sets the clock to when the selected job is over, or to when its patroller gets stuck.
+fn Desk.follow_cursor(edit self) {
+  (@clock, @playback) = (0, :following_cursor)
+  job = @selected() else return
+  schedule = @evening().schedule
+  end = match schedule.closings[job.route] {
+    some(start) => start + @stage.area.routes[job.route].ticks
+    none => schedule.shifts[job.lane].end
+  }
+
+  @clock = min(end, @stage.area.dusk)
+}
+
+pub fn Desk.step_clock(edit self, step: Int) {
+  @pause_at((@clock + step).clamp(0, @stage.area.dusk))
+}
+
+pub fn Desk.go_to_outcome(edit self) { @pause_at(@outcome_tick()) }
+
+pub fn Desk.is_playing(self) -> Bool { @playback is :playing }
+
+// Playing goes on from a pause, and otherwise starts from the beginning.
+pub fn Desk.play_or_pause(edit self) {
+  if @is_playing() { return @pause_at(@clock) }
+  if @playback is :following_cursor or @clock >= @outcome_tick() { @clock = 0 }
+  @play_from(@clock)
+}
+
+pub fn Desk.play_one_tick(edit self) {
+  if @is_playing() { @play_from(@clock + 1) }
+}
+
+// Returns the time of the first trouble, or dusk if there's none.
+fn Desk.outcome_tick(self) -> Size {
+  if @evening().verdict is :lost(tick, _) { tick } else { @stage.area.dusk }
+}
+
+fn Desk.play_from(edit self, tick: Size) {
+  (@clock, @playback) = (tick, if tick < @outcome_tick() { :playing } else { :paused })
+}
+
+fn Desk.pause_at(edit self, tick: Size) { (@clock, @playback) = (tick, :paused) }

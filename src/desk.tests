@@ -64,6 +64,35 @@ test "only a win sets the best score, and a worse plan doesn't lower it" {
   expect work.best == 35
 }
 
+test "the clock follows the selected job, and stays between the start and dusk" {
+  var work = with_jobs(0, "1b")
+  expect work.clock == 4
+  work.move_cursor(-1)
+  expect work.clock == 2
+  for _ in 0..6 { work.change_wait(1) }
+  work.step_clock(1)
+  expect work.clock == 7
+  work.move_cursor(-1)
+  work.step_clock(-1)
+  expect work.clock == 0
+}
+
+test "playing stops at the first trouble, and an edit pauses it" {
+  var work = with_jobs(0, "b")
+  work.play_or_pause()
+  expect work.clock == 0 and work.is_playing()
+  work.play_one_tick()
+  work.play_or_pause()
+  work.play_one_tick()
+  work.play_or_pause()
+  expect work.clock == 1 and work.is_playing()
+  for _ in 0..5 { work.play_one_tick() }
+  expect work.clock == 2 and not work.is_playing()
+  work.play_or_pause()
+  work.undo()
+  expect not work.is_playing()
+}
+
 type Step = Int where -1 <= it <= 1
 type RouteIndex = Int where 0 <= it <= 5
 type Action = place(RouteIndex) | lane(Step) | move(Step) | reorder(Step) | wait(Step) | remove

@@ -9,16 +9,21 @@ import ./palette
 import ./report
 
 const job_list_columns = 32
+const playing_pace = 450ms
 
 pub fn show(edit work: Desk) {
   draw(work)
   handle_edits(edit work)
+  handle_clock(edit work)
 }
 
 fn draw(work: Desk) {
   played = work.evening()
   heading(work)
-  ui.canvas(width: :fixed(job_list_columns), (edit frame) => draw_job_list(edit frame, work))
+  ui.canvas(
+    width: :fixed(job_list_columns),
+    (edit frame) => draw_job_list(edit frame, work, played),
+  )
   lane_rows = lanes_view.ruler_rows + work.stage.area.patrollers.size
   ui.canvas(height: :fixed(lane_rows), (edit frame) => lanes_view.draw(edit frame, work, played))
   ui.column(height: :fixed(2), () => status(work, played))
@@ -30,7 +35,13 @@ fn draw(work: Desk) {
     ("x", "remove"),
     ("u", "undo"),
   ])
-  key_line([("X", "clear"), ("q", "quit")])
+  key_line([
+    (", .", "step"),
+    ("space", "play"),
+    ("enter", "outcome"),
+    ("X", "clear"),
+    ("q", "quit"),
+  ])
 }
 
 fn heading(work: Desk) {
@@ -48,12 +59,19 @@ fn heading(work: Desk) {
   })
 }
 
-fn draw_job_list(edit frame: Frame, work: Desk) {
+fn draw_job_list(edit frame: Frame, work: Desk, played: Evening) {
   area = work.stage.area
   for index, route in area.routes {
     job = work.plan.job_for(index)
     style = Style { reverse: job is not none and job == work.selected() }
     minutes = "{route.ticks * minutes_per_tick}".pad_start(2)
+    is_occupied = played.snapshots[work.clock].is_occupied(index)
+    frame.put(
+      29,
+      index,
+      if is_occupied { "●" } else { "○" },
+      if is_occupied { palette.skier } else { palette.quiet },
+    )
     frame.put(1, index, "{area.key(index)}", palette.key)
     frame.put(3, index, route.name, style)
     frame.put(16, index, "{route.kind.label} {minutes}m", palette.quiet)
@@ -66,6 +84,11 @@ fn draw_job_list(edit frame: Frame, work: Desk) {
 fn status(work: Desk, played: Evening) {
   if work.plan.jobs.is_empty() { return ui.text(work.stage.lesson) }
   ui.styled_text([report.verdict(work.stage, work.plan, played)], wraps: false)
+  news = report.patrol_news(work.stage.area, played, work.clock)
+  ui.styled_text(
+    [Run { text: "▼ {clock_time(work.clock)} ", style: palette.skier }, Run { text: news }],
+    wraps: false,
+  )
 }
 
 pub fn key_line(keys: [(Str, Str)]) {
@@ -97,4 +120,12 @@ fn handle_edits(edit work: Desk) {
 
   if ui.is_pressed(:char('X')) { work.clear() }
   if ui.is_pressed(:char('u')) { work.undo() }
+}
+
+fn handle_clock(edit work: Desk) {
+  if ui.is_pressed(:char(',')) { work.step_clock(-1) }
+  if ui.is_pressed(:char('.')) { work.step_clock(1) }
+  if ui.is_pressed(:enter) { work.go_to_outcome() }
+  if ui.is_pressed(:char(' ')) { work.play_or_pause() }
+  if work.is_playing() and ui.every("play", playing_pace) { work.play_one_tick() }
 }

@@ -29,6 +29,7 @@ pub fn draw(edit frame: Frame, work: Desk, played: Evening) {
   }
 
   draw_ruler(edit frame, area, played, left, tick_width)
+  frame.put(left + work.clock * tick_width, 1, "▼", palette.skier)
   for lane, pieces in lanes {
     row = ruler_rows + lane
     frame.put(left + area.dusk * tick_width, row, "│", palette.quiet)
@@ -52,7 +53,9 @@ fn draw_ruler(edit frame: Frame, area: Mountain, played: Evening, left: Int, tic
   }
 
   frame.put(dusk_column - 1, 0, "dusk", Style { color: :magenta })
-  if played.verdict is :lost(tick, _) { frame.put(left + tick * tick_width, 1, "!", palette.alarm) }
+  if played.verdict is :lost(tick, trouble) and trouble is not :unfinished(_) {
+    frame.put(left + tick * tick_width, 1, "!", palette.alarm)
+  }
 }
 
 fn bars(area: Mountain, shift: Shift, tick_width: Int, selected: Size?) -> List<Bar> {

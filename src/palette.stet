@@ -5,6 +5,7 @@ pub const quiet = Style { dim: true }
 pub const strong = Style { bold: true }
 pub const alarm = Style { color: :red, bold: true }
 pub const success = Style { color: :green, bold: true }
+pub const skier = Style { color: :yellow, bold: true }
 pub const key = Style { color: :cyan, bold: true }
 
 pub const run_job = Color.green

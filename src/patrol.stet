@@ -37,6 +37,11 @@ pub fn schedule(area: Mountain, jobs: Plan) -> Schedule {
   Schedule { shifts, closings }
 }
 
+// Returns none once the patroller is home or stuck.
+pub fn Shift.leg_at(self, tick: Size) -> Leg? {
+  @legs.first_where(leg => leg.start <= tick < leg.end)
+}
+
 fn furthest_behind(shifts: [Shift]) -> Size? {
   lane = try shifts.find_min_by(shift => (shift.progress is not :working, shift.end))
   if shifts[lane].progress is :working { lane } else { none }

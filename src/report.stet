@@ -3,6 +3,7 @@ import extra/tui { Run, Style }
 import ./evening { Evening, Trouble }
 import ./mountain { Mountain, clock_time }
 import ./palette
+import ./patrol { Shift }
 import ./plan { Plan }
 import ./puzzle { Puzzle }
 
@@ -22,6 +23,29 @@ pub fn verdict(stage: Puzzle, jobs: Plan, played: Evening) -> Run {
       style: palette.alarm,
     }
   }
+}
+
+// Says what each patroller is doing during a tick.
+pub fn patrol_news(area: Mountain, played: Evening, tick: Size) -> Text {
+  var news = List<Text>()
+  for lane, shift in played.schedule.shifts {
+    news.push("{area.patrollers[lane].name} {doing(area, shift, tick)}")
+  }
+
+  news.join(" · ")
+}
+
+fn doing(area: Mountain, shift: Shift, tick: Size) -> Text {
+  leg = shift.leg_at(tick) else return "is {shift.progress.name}"
+  verb = match (leg.activity, area.routes[leg.route].kind.is_run) {
+    (:wait, _) => "waits for"
+    (:travel, true) => "skis down"
+    (:travel, false) => "rides"
+    (:close, true) => "sweeps"
+    (:close, false) => "closes"
+  }
+
+  "{verb} {area.key(leg.route)}"
 }
 
 pub fn stars(count: Size) -> Text { "★".repeat(count) + "☆".repeat(3 - count) }

@@ -56,3 +56,21 @@ test "the keys rearrange the lanes" {
 test "a job that's far past dusk is scrolled into sight" {
   expect lane(screen(1, "1++++++b++++++a++++++"), "Ada").ends_with("·▸a")
 }
+
+test "stepping shows what the patrollers are doing" {
+  expect screen(3, "1{down}2,,,").contains("▼ 15:15 Ada skis down a · Bo skis down b")
+  expect screen(1, "1ba,,,,.").contains("▼ 15:10 Ada sweeps b")
+  expect screen(1, "1ba\r").contains("▼ 15:35 Ada is home")
+}
+
+test "space plays the plan by itself" {
+  var work = Desk.new(resort.puzzles[0]), session = ui.Session.new((80, 24)), clocks = List<Int>()
+  session.send_keys("1ba ")
+  for _ in 0..9 {
+    _ = session.render((edit provider) => with ui.View = edit provider { show(edit work) })
+    clocks.push(work.clock)
+    session.advance(450ms)
+  }
+
+  expect clocks == [0, 1, 2, 3, 4, 5, 6, 7, 7]
+}

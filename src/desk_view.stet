@@ -4,6 +4,7 @@ import extra/tui { Frame, Run, Style }
 import ./desk { Desk }
 import ./evening { Evening }
 import ./lanes_view
+import ./map_view
 import ./mountain { clock_time, minutes_per_tick }
 import ./palette
 import ./report
@@ -20,15 +21,19 @@ pub fn show(edit work: Desk) {
 fn draw(work: Desk) {
   played = work.evening()
   heading(work)
-  ui.canvas(
-    width: :fixed(job_list_columns),
-    (edit frame) => draw_job_list(edit frame, work, played),
-  )
+  ui.row(height: :fill, () => {
+    ui.canvas((edit frame) => map_view.draw(edit frame, work.stage.area, played, work.clock))
+    ui.canvas(
+      width: :fixed(job_list_columns),
+      (edit frame) => draw_job_list(edit frame, work, played),
+    )
+  })
+
   lane_rows = lanes_view.ruler_rows + work.stage.area.patrollers.size
   ui.canvas(height: :fixed(lane_rows), (edit frame) => lanes_view.draw(edit frame, work, played))
   ui.column(height: :fixed(2), () => status(work, played))
   key_line([
-    ("a-z 1-9", "place job"),
+    ("a b… 1 2…", "place job"),
     ("↑↓←→", "select"),
     ("[ ]", "reorder"),
     ("+ -", "wait"),
@@ -74,7 +79,7 @@ fn draw_job_list(edit frame: Frame, work: Desk, played: Evening) {
     )
     frame.put(1, index, "{area.key(index)}", palette.key)
     frame.put(3, index, route.name, style)
-    frame.put(16, index, "{route.kind.label} {minutes}m", palette.quiet)
+    frame.put(16, index, "{route.kind.label.pad_end(4)} {minutes}m", palette.quiet)
     if job is some(placed) {
       frame.put(25, index, area.patrollers[placed.lane].name.first_bytes(1), Style {})
     }

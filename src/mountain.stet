@@ -15,13 +15,14 @@ pub data Place { name: Text, east: Percent, height: Percent }
 
 // `shuts` says whether the closing job stops skiers from entering.
 pub table Kind | is_run: Bool | shuts: Bool | label: Str {
-  open_run     | true         | false       | "open"
-  gated_run    | true         | true        | "gate"
+  open_run     | true         | false       | "run"
+  gated_run    | true         | true        | "run‡"
   lift         | false        | true        | "lift"
 }
 
-// A run or a lift, which goes one way between two places.
-pub data Route { name: Text, kind: Kind, from: Size, to: Size, ticks: Ticks }
+// A run or a lift, which goes one way between two places. It's drawn bowed to its left by `bend`
+// percent of its length.
+pub data Route { name: Text, kind: Kind, from: Size, to: Size, ticks: Ticks, bend: Int = 0 }
 
 pub data Patroller { name: Text, post: Size = village }
 

@@ -1,4 +1,5 @@
 // The game's colors. Each is backed up by a shape or a word, for terminals that have none.
+import arrays
 import extra/tui { Color, Style }
 
 pub const quiet = Style { dim: true }
@@ -10,3 +11,28 @@ pub const key = Style { color: :cyan, bold: true }
 
 pub const run_job = Color.green
 pub const lift_job = Color.cyan
+
+// The map paints its own dark background, so its colors don't depend on the terminal's theme.
+pub const map_occupied = Color.rgb(255, 200, 80)
+pub const map_empty = Color.rgb(135, 155, 185)
+pub const map_patrol = Color.rgb(120, 235, 245)
+pub const map_trouble = Color.rgb(255, 95, 95)
+pub const map_home = Color.rgb(130, 240, 140)
+pub const map_name = Color.rgb(235, 240, 250)
+
+type Rgb = [Int; 3]
+
+// The sky turns from blue to a sunset as the evening goes on.
+pub fn sky(percent_down: Int, percent_of_evening: Int) -> Color {
+  afternoon = blend([56, 108, 186], [110, 156, 206], percent_down)
+  dusk = blend([84, 52, 140], [226, 110, 76], percent_down)
+  color(blend(afternoon, dusk, percent_of_evening))
+}
+
+pub fn ground(percent_down: Int) -> Color { color(blend([58, 66, 88], [12, 22, 26], percent_down)) }
+
+fn blend(from: Rgb, to: Rgb, percent: Int) -> Rgb {
+  arrays.map([0, 1, 2], part => from[part] + (to[part] - from[part]) * percent / 100)
+}
+
+fn color(parts: Rgb) -> Color { :rgb(u8(parts[0]), u8(parts[1]), u8(parts[2])) }

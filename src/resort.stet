@@ -25,16 +25,16 @@ pub const puzzles: List<Puzzle> = [
   ),
 ]
 
-fn lift(name: Str, from: Size, to: Size, ticks: Ticks) -> Route {
-  Route { name, kind: :lift, from, to, ticks }
+fn lift(name: Str, from: Size, to: Size, ticks: Ticks, bend: Int = 0) -> Route {
+  Route { name, kind: :lift, from, to, ticks, bend }
 }
 
-fn open_run(name: Str, from: Size, to: Size, ticks: Ticks) -> Route {
-  Route { name, kind: :open_run, from, to, ticks }
+fn open_run(name: Str, from: Size, to: Size, ticks: Ticks, bend: Int = 0) -> Route {
+  Route { name, kind: :open_run, from, to, ticks, bend }
 }
 
-fn gated_run(name: Str, from: Size, to: Size, ticks: Ticks) -> Route {
-  Route { name, kind: :gated_run, from, to, ticks }
+fn gated_run(name: Str, from: Size, to: Size, ticks: Ticks, bend: Int = 0) -> Route {
+  Route { name, kind: :gated_run, from, to, ticks, bend }
 }
 
 pub fn larch_hill() -> Mountain {
@@ -68,10 +68,10 @@ fn goat_rock() -> Mountain {
     routes: [
       lift("Kid Chair", village, ledge, 1),
       lift("Rock Chair", ledge, rock, 2),
-      gated_run("Goat Track", rock, village, 2),
-      gated_run("Scree", ledge, village, 1),
-      open_run("Pasture", ledge, village, 2),
-      open_run("Billy's Bowl", rock, ledge, 1),
+      gated_run("Goat Track", rock, village, 2, bend: 25),
+      gated_run("Scree", ledge, village, 1, bend: 22),
+      open_run("Pasture", ledge, village, 2, bend: -24),
+      open_run("Billy's Bowl", rock, ledge, 1, bend: 22),
     ],
     patrollers: [Patroller { name: "Ada" }],
     dusk: 14,
@@ -115,10 +115,10 @@ fn wrong_valley() -> Mountain {
       lift("Col Chair", village, col, 2),
       lift("Way Out", nowhere, col, 2),
       lift("Knoll Tow", nowhere, knoll, 1),
-      open_run("Homeward", col, village, 2),
-      gated_run("Temptation", col, nowhere, 2),
+      open_run("Homeward", col, village, 2, bend: -20),
+      gated_run("Temptation", col, nowhere, 2, bend: -20),
       gated_run("Ridge Walk", col, knoll, 1),
-      open_run("Lost Glove", knoll, nowhere, 1),
+      open_run("Lost Glove", knoll, nowhere, 1, bend: 26),
     ],
     patrollers: [Patroller { name: "Ada" }, Patroller { name: "Bo" }],
     dusk: 11,

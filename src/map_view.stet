@@ -1,0 +1,228 @@
+// Draws the mountain at one tick: where skiers could be, what's shut, and where the patrollers are.
+import extra/tui { Color, Frame, Style }
+import ./chart { Cell, Chart, Point }
+import ./dots { Dots, rows_per_cell }
+import ./evening { Evening, stranded_places }
+import ./mountain { Mountain, village }
+import ./palette
+import ./skiers { Snapshot, can_enter }
+
+const ground_blocks = ["▁", "▂", "▃", "▄", "▅", "▆", "▇"]
+
+// `tracks` has each route's points, and `taken` the cells that have writing in them.
+type Scene {
+  chart: Chart,
+  tracks: List<List<Point>>,
+  skyline: List<F64>,
+  percent_of_evening: Int,
+  lines: Dots = Dots.new(),
+  taken: Set<Cell> = Set(),
+}
+
+pub fn draw(edit frame: Frame, area: Mountain, played: Evening, tick: Size) {
+  now = played.snapshots[tick]
+  sheet = Chart { columns: frame.columns, rows: frame.rows }
+  var scene = Scene {
+    chart: sheet,
+    tracks: area.routes.map(route => sheet.track(area, route)),
+    skyline: sheet.skyline(area),
+    percent_of_evening: 100 * tick / area.dusk,
+  }
+
+  scene.trace_routes(now)
+  scene.draw_landscape(edit frame)
+
+  // Each piece of writing keeps clear of those before it.
+  is_stranded = stranded_places(area, now)
+  for place in 0..area.places.size {
+    scene.mark_place(edit frame, area, now, place, is_stranded[place])
+  }
+
+  for route in 0..area.routes.size { scene.label_route(edit frame, area, now, route) }
+  for place in 0..area.places.size {
+    scene.name_place(edit frame, area, place, is_stranded[place])
+  }
+
+  for lane in 0..area.patrollers.size { scene.mark_patroller(edit frame, area, played, tick, lane) }
+}
+
+fn route_color(now: Snapshot, route: Size) -> Color {
+  if now.is_refilled(route) { return palette.map_trouble }
+  if now.stages[route].has_patroller { return palette.map_patrol }
+  if now.is_occupied(route) { palette.map_occupied } else { palette.map_empty }
+}
+
+// An empty route is dotted. Those go first, so that an occupied one keeps its color at a crossing.
+fn Scene.trace_routes(edit self, now: Snapshot) {
+  for is_occupied in [false, true] {
+    for route, track in @tracks {
+      if now.is_occupied(route) != is_occupied { continue }
+      color = route_color(now, route)
+      for step, point in track {
+        (x, y) = point.dot()
+        if is_occupied or step % 3 == 0 { @lines.add(x, y, color) }
+      }
+    }
+  }
+}
+
+fn Scene.draw_landscape(self, edit frame: Frame) {
+  for row in 0..frame.rows {
+    for column in 0..frame.columns {
+      cell = Cell { column, row }
+      background = @background(cell)
+      if @lines.at(column, row) is some((dots, color)) {
+        frame.put(column, row, "{dots}", Style { color, background })
+      } else {
+        style = Style { color: palette.ground(@percent_down(cell)), background: @sky(cell) }
+        eighths = @eighths_of_ground(cell)
+        if 0 < eighths < 8 {
+          frame.put(column, row, ground_blocks[eighths - 1], style)
+        } else {
+          frame.put(column, row, " ", Style { background })
+        }
+      }
+    }
+  }
+}
+
+fn Scene.background(self, cell: Cell) -> Color {
+  if @eighths_of_ground(cell) < 4 { @sky(cell) } else { palette.ground(@percent_down(cell)) }
+}
+
+fn Scene.sky(self, cell: Cell) -> Color { palette.sky(@percent_down(cell), @percent_of_evening) }
+
+fn Scene.percent_down(self, cell: Cell) -> Int { 100 * cell.row / @chart.rows }
+
+fn Scene.eighths_of_ground(self, cell: Cell) -> Int {
+  share = F64(cell.row + 1) - @skyline[cell.column] / F64(rows_per_cell)
+  (share * 8.0).to_int_clamped(0, 8)
+}
+
+fn Scene.mark_place(
+  edit self,
+  edit frame: Frame,
+  area: Mountain,
+  now: Snapshot,
+  place: Size,
+  is_stranded: Bool,
+) {
+  (mark, color) = match (place == village, is_stranded, now.at_place[place]) {
+    (true, _, _) => ("⌂", palette.map_home)
+    (_, true, _) => ("!", palette.map_trouble)
+    (_, _, true) => ("●", palette.map_occupied)
+    else => ("○", palette.map_empty)
+  }
+
+  cell = @chart.point(area.places[place]).cell()
+  @write(edit frame, [cell], mark, Style { color, bold: true, reverse: is_stranded })
+}
+
+// The label has the route's key and its direction, or a cross once it's shut.
+fn Scene.label_route(edit self, edit frame: Frame, area: Mountain, now: Snapshot, route: Size) {
+  track = @tracks[route]
+  kind = area.routes[route].kind
+  sign = if can_enter(kind, now.stages[route]) {
+    arrow(track[0], track[track.size - 1])
+  } else {
+    "×"
+  }
+
+  text = "{if kind is :gated_run { "‡" } else { "" }}{area.key(route)}{sign}"
+  spots = [50, 40, 60, 30, 70].map(percent => {
+    cell = track[track.size * percent / 100].cell()
+    Cell { ..cell, column: cell.column - text.char_count() / 2 }
+  })
+
+  style = Style { color: route_color(now, route), bold: true, reverse: not kind.is_run }
+  @write(edit frame, spots, text, style)
+}
+
+fn arrow(from: Point, to: Point) -> Str {
+  (across, down) = (to.x - from.x, to.y - from.y)
+  if down.abs() * 4.0 < across.abs() {
+    return if across > 0.0 { "→" } else { "←" }
+  }
+
+  if across.abs() * 4.0 < down.abs() {
+    return if down > 0.0 { "↓" } else { "↑" }
+  }
+
+  match (across > 0.0, down > 0.0) {
+    (true, true) => "↘"
+    (true, false) => "↗"
+    (false, true) => "↙"
+    (false, false) => "↖"
+  }
+}
+
+fn Scene.name_place(edit self, edit frame: Frame, area: Mountain, place: Size, is_stranded: Bool) {
+  name = area.places[place].name
+  cell = @chart.point(area.places[place]).cell()
+  width = name.char_count()
+  var spots = List<Cell>()
+  for (across, down) in [
+    (-width / 2, -1),
+    (-width / 2, 1),
+    (2, 0),
+    (-width - 1, 0),
+    (0, -1),
+    (1 - width, -1),
+    (0, 1),
+    (1 - width, 1),
+  ] {
+    column = min(max(cell.column + across, 0), @chart.columns - width)
+    spots.push(Cell { column, row: cell.row + down })
+  }
+
+  spots.sort_by(
+    spot => cells_of(spot, width).count(each => @lines.at(each.column, each.row) is not none)
+  )
+  color = if is_stranded { palette.map_trouble } else { palette.map_name }
+  @write(edit frame, spots, name, Style { color })
+}
+
+fn Scene.mark_patroller(
+  edit self,
+  edit frame: Frame,
+  area: Mountain,
+  played: Evening,
+  tick: Size,
+  lane: Size,
+) {
+  shift = played.schedule.shifts[lane]
+  point = if shift.leg_at(tick) is some(leg) {
+    track = @tracks[leg.route]
+    elapsed = if leg.activity is :wait { 0 } else { tick - leg.start }
+    track[track.size * elapsed / (leg.end - leg.start)]
+  } else {
+    @chart.point(area.places[shift.place])
+  }
+
+  cell = point.cell()
+  spots = [0, 1, -1, 2, -2, 3, -3].map(across => Cell { ..cell, column: cell.column + across })
+  style = Style { color: palette.map_patrol, bold: true, reverse: true }
+  @write(edit frame, spots, area.patrollers[lane].name.first_bytes(1), style)
+}
+
+// Writes at the first of the spots that's free, or at the first of all if none is.
+fn Scene.write(edit self, edit frame: Frame, spots: [Cell], text: Str, style: Style) {
+  width = text.char_count()
+  start = spots.first_where(spot => cells_of(spot, width).all(cell => @is_free(cell))) else spots[0]
+  for offset, char in text.char_list() {
+    cell = Cell { ..start, column: start.column + offset }
+    if not @is_inside(cell) { continue }
+    frame.put(cell.column, cell.row, "{char}", Style { ..style, background: @background(cell) })
+    @taken.add(cell)
+  }
+}
+
+fn Scene.is_free(self, cell: Cell) -> Bool { @is_inside(cell) and not @taken.has(cell) }
+
+fn Scene.is_inside(self, cell: Cell) -> Bool {
+  0 <= cell.column < @chart.columns and 0 <= cell.row < @chart.rows
+}
+
+fn cells_of(start: Cell, width: Size) -> List<Cell> {
+  List.filled_by(width, offset => Cell { ..start, column: start.column + offset })
+}

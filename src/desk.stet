@@ -27,6 +27,10 @@ pub fn Desk.new(stage: Puzzle) -> Desk { Desk { stage: Frozen.of(stage) } }
 
 pub fn Desk.evening(self) -> Evening { play_out(@stage.area, @plan) }
 
+pub fn Desk.stars(self) -> Size {
+  if @best is some(score) { @stage.stars(score) } else { 0 }
+}
+
 pub fn Desk.selected(self) -> Job? {
   if @cursor.passed == 0 { none } else { @plan.lane(@cursor.lane)[@cursor.passed - 1] }
 }

@@ -3,6 +3,7 @@ import extra/term_ui as ui
 import extra/tui { Frame, Run, Style }
 import ./desk { Desk }
 import ./evening { Evening }
+import ./key_help
 import ./lanes_view
 import ./map_view
 import ./mountain { clock_time, minutes_per_tick }
@@ -31,8 +32,8 @@ fn draw(work: Desk) {
 
   lane_rows = lanes_view.ruler_rows + work.stage.area.patrollers.size
   ui.canvas(height: :fixed(lane_rows), (edit frame) => lanes_view.draw(edit frame, work, played))
-  ui.column(height: :fixed(2), () => status(work, played))
-  key_line([
+  ui.column(height: :fixed(2), padding: (1, 0), () => status(work, played))
+  key_help.show([
     ("a b… 1 2…", "place job"),
     ("↑↓←→", "select"),
     ("[ ]", "reorder"),
@@ -40,22 +41,19 @@ fn draw(work: Desk) {
     ("x", "remove"),
     ("u", "undo"),
   ])
-  key_line([
+  key_help.show([
     (", .", "step"),
     ("space", "play"),
     ("enter", "outcome"),
     ("X", "clear"),
-    ("q", "quit"),
+    ("n", "next"),
+    ("q", "menu"),
   ])
 }
 
 fn heading(work: Desk) {
   area = work.stage.area
-  best = if work.best is some(score) {
-    "best {score} {report.stars(work.stage.stars(score))}  "
-  } else {
-    ""
-  }
+  best = if work.best is some(score) { "best {score} {report.stars(work.stars())}  " } else { "" }
 
   ui.row(() => {
     ui.label(" {area.name}", style: palette.strong)
@@ -70,19 +68,19 @@ fn draw_job_list(edit frame: Frame, work: Desk, played: Evening) {
     job = work.plan.job_for(index)
     style = Style { reverse: job is not none and job == work.selected() }
     minutes = "{route.ticks * minutes_per_tick}".pad_start(2)
+    initial = if job is some(placed) { area.patrollers[placed.lane].initial() } else { " " }
     is_occupied = played.snapshots[work.clock].is_occupied(index)
-    frame.put(
-      29,
-      index,
-      if is_occupied { "●" } else { "○" },
-      if is_occupied { palette.skier } else { palette.quiet },
-    )
-    frame.put(1, index, "{area.key(index)}", palette.key)
-    frame.put(3, index, route.name, style)
-    frame.put(16, index, "{route.kind.label.pad_end(4)} {minutes}m", palette.quiet)
-    if job is some(placed) {
-      frame.put(25, index, area.patrollers[placed.lane].name.first_bytes(1), Style {})
-    }
+    frame.put_row(1, index, [
+      if is_occupied {
+        Run { text: "●", style: palette.skier }
+      } else {
+        Run { text: "○", style: palette.quiet }
+      },
+      Run { text: " {area.key(index)} ", style: palette.key },
+      Run { text: route.name.pad_end(12), style },
+      Run { text: " {route.kind.label.pad_end(4)} {minutes}m ", style: palette.quiet },
+      Run { text: initial },
+    ])
   }
 }
 
@@ -94,16 +92,6 @@ fn status(work: Desk, played: Evening) {
     [Run { text: "▼ {clock_time(work.clock)} ", style: palette.skier }, Run { text: news }],
     wraps: false,
   )
-}
-
-pub fn key_line(keys: [(Str, Str)]) {
-  var runs = List<Run>()
-  for (key, action) in keys {
-    runs.push(Run { text: key, style: palette.key })
-    runs.push(Run { text: " {action}  ", style: palette.quiet })
-  }
-
-  ui.styled_text(runs, wraps: false)
 }
 
 fn handle_edits(edit work: Desk) {

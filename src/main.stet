@@ -6,8 +6,7 @@ import io
 import screen_io { ScreenIo }
 import terminal
 import extra/term_ui as ui
-import ./desk { Desk }
-import ./resort
+import ./game { Game }
 import ./view
 
 // A puzzle of closing a mountain's lifts and runs so that no skier is left in the wrong valley.
@@ -17,7 +16,7 @@ data Options is cli.Cli {}
 const time_to_stop = 5s
 
 // Takes over the terminal, runs the view until it ends, and then puts the terminal back.
-fn run_on_screen(edit app: Desk) -> ui.Ending {
+fn run_on_screen(edit app: Game) -> ui.Ending {
   (ending, received) = terminal.full_screen(time_to_stop, screen => with ScreenIo = screen.io() {
     ui.run(edit app, (edit draft, edit provider) => with ui.View = edit provider {
       view.show(edit draft)
@@ -31,7 +30,7 @@ fn run_on_screen(edit app: Desk) -> ui.Ending {
 
 fn main() -> u8 {
   _ = cli.read<Options>("last-chair-down") catch e { return cli.report(e) }
-  var app = Desk.new(resort.puzzles[0])
+  var app = Game.new()
   ending = run_on_screen(edit app) catch e {
     return io.report(1, "last-chair-down: can't use the terminal: {e}")
   }

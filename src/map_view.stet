@@ -202,7 +202,7 @@ fn Scene.mark_patroller(
   cell = point.cell()
   spots = [0, 1, -1, 2, -2, 3, -3].map(across => Cell { ..cell, column: cell.column + across })
   style = Style { color: palette.map_patrol, bold: true, reverse: true }
-  @write(edit frame, spots, area.patrollers[lane].name.first_bytes(1), style)
+  @write(edit frame, spots, area.patrollers[lane].initial(), style)
 }
 
 // Writes at the first of the spots that's free, or at the first of all if none is.

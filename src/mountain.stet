@@ -26,6 +26,8 @@ pub data Route { name: Text, kind: Kind, from: Size, to: Size, ticks: Ticks, ben
 
 pub data Patroller { name: Text, post: Size = village }
 
+pub fn Patroller.initial(self) -> Str { @name.first_bytes(1) }
+
 pub data Mountain {
   name: Text,
   places: List<Place>,

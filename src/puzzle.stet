@@ -3,6 +3,8 @@ import ./evening { play_out }
 import ./mountain { Mountain }
 import ./plan { Plan }
 
+pub const max_stars = 3
+
 // `lesson` introduces what's new on this mountain.
 pub type Puzzle {
   pub readonly area: Mountain,

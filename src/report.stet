@@ -5,7 +5,7 @@ import ./mountain { Mountain, clock_time }
 import ./palette
 import ./patrol { Shift }
 import ./plan { Plan }
-import ./puzzle { Puzzle }
+import ./puzzle { Puzzle, max_stars }
 
 pub fn verdict(stage: Puzzle, jobs: Plan, played: Evening) -> Run {
   missing = unplaced_keys(stage.area, jobs)
@@ -48,7 +48,7 @@ fn doing(area: Mountain, shift: Shift, tick: Size) -> Text {
   "{verb} {area.key(leg.route)}"
 }
 
-pub fn stars(count: Size) -> Text { "★".repeat(count) + "☆".repeat(3 - count) }
+pub fn stars(count: Size) -> Text { "★".repeat(count) + "☆".repeat(max_stars - count) }
 
 fn advice(stage: Puzzle, score: Int) -> Text {
   if score > stage.par { return "That beats par!" }

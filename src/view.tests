@@ -1,16 +1,21 @@
 // A Session runs the view with no terminal.
-import ./resort
 
 const up = "\x1b[A"
 const down = "\x1b[B"
 const left = "\x1b[D"
 
-// Returns the screen after these keys are typed on a mountain, which is numbered from 1.
-fn screen(mountain: Size, keys: Str) -> Text {
-  var work = Desk.new(resort.puzzles[mountain - 1]), session = ui.Session.new((80, 24))
-  session.send_keys(keys)
-  session.render((edit provider) => with ui.View = edit provider { show(edit work) }).text()
+fn render(edit session: ui.Session, edit state: Game) -> Text {
+  session.render((edit provider) => with ui.View = edit provider { show(edit state) }).text()
 }
+
+fn after_typing(keys: Str) -> Text {
+  var state = Game.new(), session = ui.Session.new((80, 24))
+  session.send_keys(keys)
+  render(edit session, edit state)
+}
+
+// Returns the screen after these keys are typed on a mountain, which is numbered from 1.
+fn screen(mountain: Size, keys: Str) -> Text { after_typing("{down.repeat(mountain - 1)}\r{keys}") }
 
 // Returns a patroller's lane, without its blanks and dashes.
 fn lane(shown: Str, name: Str) -> Text {
@@ -64,13 +69,44 @@ test "stepping shows what the patrollers are doing" {
 }
 
 test "space plays the plan by itself" {
-  var work = Desk.new(resort.puzzles[0]), session = ui.Session.new((80, 24)), clocks = List<Int>()
-  session.send_keys("1ba ")
+  var state = Game.new(), session = ui.Session.new((80, 24)), clocks = List<Int>()
+  session.send_keys("\r1ba ")
   for _ in 0..9 {
-    _ = session.render((edit provider) => with ui.View = edit provider { show(edit work) })
-    clocks.push(work.clock)
+    _ = render(edit session, edit state)
+    clocks.push(state.desk().clock)
     session.advance(450ms)
   }
 
   expect clocks == [0, 1, 2, 3, 4, 5, 6, 7, 7]
+}
+
+test "the menu shows the best results, and each mountain keeps its plan" {
+  expect after_typing("").contains("▸ Larch Hill          ☆☆☆")
+  expect screen(1, "1++baq").contains("▸ Larch Hill          ★★★  50")
+  expect screen(1, "1banq").contains("▸ Goat Rock") and screen(1, "1banq").contains("1 of")
+  expect screen(1, "1banaq{up}\r").contains("Score 30")
+}
+
+test "a window that's too small says so, and loses nothing" {
+  var state = Game.new(), session = ui.Session.new((80, 24))
+  session.send_keys("\r1ba")
+  _ = render(edit session, edit state)
+  session.resize(each((79, 24), (80, 23)))
+  expect render(edit session, edit state).contains("at least 80 by 24")
+  session.resize((80, 24))
+  expect render(edit session, edit state).contains("Score 30")
+}
+
+test "no keys break the screen, at any size" (choices: List<u8>, wider: u8, taller: u8) {
+  var state = Game.new(), session = ui.Session.new((80 + wider / 8, 24 + taller / 16))
+  session.send_keys("{down.repeat(Int(wider) % 8)}\r")
+  _ = render(edit session, edit state)
+  for choice in choices {
+    events = session.active_events()
+    session.send_event(events[choice % events.size])
+    session.advance(300ms)
+    _ = render(edit session, edit state)
+    if session.has_quit() { return }
+    expect state.desk().clock <= state.desk().stage.area.dusk
+  }
 }

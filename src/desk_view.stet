@@ -10,7 +10,7 @@ import ./mountain { clock_time, minutes_per_tick }
 import ./palette
 import ./report
 
-const job_list_columns = 32
+const job_list_columns = 35
 const playing_pace = 450ms
 
 pub fn show(edit work: Desk) {
@@ -80,6 +80,10 @@ fn draw_job_list(edit frame: Frame, work: Desk, played: Evening) {
       Run { text: route.name.pad_end(12), style },
       Run { text: " {route.kind.label.pad_end(4)} {minutes}m ", style: palette.quiet },
       Run { text: initial },
+      Run {
+        text: if route.shadow is some(falls) { " ◐{clock_time(falls)}" } else { "" },
+        style: palette.shadow,
+      },
     ])
   }
 }

@@ -8,6 +8,7 @@ import ./way_home { gets_home, places_with_way_home }
 pub type Trouble =
   | stranded(place: Size)    // It could hold a skier, and has no way home.
   | refilled(route: Size)    // A skier could have entered it after its sweep began.
+  | in_shadow(route: Size)   // It could hold a skier after its shadow has fallen.
   | stuck(lane: Size)        // The patroller can't get to their next job, or home.
   | unfinished(route: Size)  // It could hold a skier at dusk.
   | late(lane: Size)         // The patroller isn't home at dusk.
@@ -24,6 +25,12 @@ spec fn everyone_has_a_way_home(area: Mountain, now: Snapshot) -> Bool {
   }
 }
 
+spec fn shadows_are_empty(area: Mountain, tick: Int, now: Snapshot) -> Bool {
+  now.fits(area) and every index, route in area.routes {
+    if route.shadow is some(falls) and falls <= tick { not now.is_occupied(index) }
+  }
+}
+
 spec fn is_deserted(area: Mountain, now: Snapshot) -> Bool {
   now.fits(area)
     and (every route in 0..area.routes.size { not now.is_occupied(route) })
@@ -36,6 +43,10 @@ pub fn play_out(area: Mountain, jobs: Plan) -> Evening {
   claim result.snapshots == skiers.until_dusk(area, result.schedule.closings)
   claim if result.verdict is :won(_) {
     every now in result.snapshots { everyone_has_a_way_home(area, now) }
+  }
+
+  claim if result.verdict is :won(_) {
+    every tick, now in result.snapshots { shadows_are_empty(area, tick, now) }
   }
 
   claim if result.verdict is :won(_) { is_deserted(area, result.snapshots[area.dusk]) }
@@ -57,6 +68,7 @@ pub fn play_out(area: Mountain, jobs: Plan) -> Evening {
 fn judge(area: Mountain, schedule: Schedule, snapshots: [Snapshot]) -> Verdict {
   for tick, now in snapshots {
     invariant every earlier in 0..tick { everyone_has_a_way_home(area, snapshots[earlier]) }
+    invariant every earlier in 0..tick { shadows_are_empty(area, earlier, snapshots[earlier]) }
 
     if trouble_at(area, schedule.shifts, tick, now) is some(trouble) { return :lost(tick, trouble) }
   }
@@ -70,11 +82,14 @@ fn judge(area: Mountain, schedule: Schedule, snapshots: [Snapshot]) -> Verdict {
 
 fn trouble_at(area: Mountain, shifts: [Shift], tick: Size, now: Snapshot) -> Trouble? {
   require now.fits(area)
-  claim if result is none { everyone_has_a_way_home(area, now) }
+  claim if result is none {
+    everyone_has_a_way_home(area, now) and shadows_are_empty(area, tick, now)
+  }
 
   if stranded_places(area, now).find(true) is some(place) { return :stranded(place) }
   for route in 0..area.routes.size {
     if now.is_refilled(route) { return :refilled(route) }
+    if now.is_occupied(route) and area.routes[route].is_in_shadow(tick) { return :in_shadow(route) }
   }
 
   :stuck(try shifts.find_where(shift => shift.progress is :stuck and shift.end == tick))

@@ -30,6 +30,14 @@ test "a skier who is cut off loses, even before the lift has brought them" {
   expect verdict(area, ["1ba"]) is :won(_)
 }
 
+test "a run has to be empty by the time that its shadow falls" {
+  var area = resort.larch_hill()
+  area.routes[2].shadow = 4
+  expect verdict(area, ["1ba"]) is :won(_)
+  expect verdict(area, ["1.ba"]) == :lost(4, :in_shadow(2))
+  expect verdict(area, [""]) == :lost(4, :in_shadow(2))
+}
+
 test "a patroller who can't get back up loses" {
   var area = resort.larch_hill()
   area.routes[1].kind = :gated_run

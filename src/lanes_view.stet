@@ -52,7 +52,13 @@ fn draw_ruler(edit frame: Frame, area: Mountain, played: Evening, left: Int, tic
     if column + 5 < dusk_column { frame.put(column - 2, 0, clock_time(tick), palette.quiet) }
   }
 
-  frame.put(dusk_column - 1, 0, "dusk", Style { color: :magenta })
+  frame.put(dusk_column - 1, 0, "dusk", palette.shadow)
+  for index, route in area.routes {
+    if route.shadow is some(falls) {
+      frame.put(left + falls * tick_width, 1, "◐{area.key(index)}", palette.shadow)
+    }
+  }
+
   if played.verdict is :lost(tick, trouble) and trouble is not :unfinished(_) {
     frame.put(left + tick * tick_width, 1, "!", palette.alarm)
   }

@@ -15,6 +15,7 @@ type Scene {
   tracks: List<List<Point>>,
   skyline: List<F64>,
   percent_of_evening: Int,
+  shaded: Set<Cell> = Set(),
   lines: Dots = Dots.new(),
   taken: Set<Cell> = Set(),
 }
@@ -29,6 +30,7 @@ pub fn draw(edit frame: Frame, area: Mountain, played: Evening, tick: Size) {
     percent_of_evening: 100 * tick / area.dusk,
   }
 
+  scene.cast_shadows(area, tick)
   scene.trace_routes(now)
   scene.draw_landscape(edit frame)
 
@@ -50,6 +52,16 @@ fn route_color(now: Snapshot, route: Size) -> Color {
   if now.is_refilled(route) { return palette.map_trouble }
   if now.stages[route].has_patroller { return palette.map_patrol }
   if now.is_occupied(route) { palette.map_occupied } else { palette.map_empty }
+}
+
+fn Scene.cast_shadows(edit self, area: Mountain, tick: Size) {
+  for index, route in area.routes {
+    if not route.is_in_shadow(tick) { continue }
+    for point in @tracks[index] {
+      cell = point.cell()
+      @shaded.extend(cells_of(Cell { ..cell, column: cell.column - 1 }, 3))
+    }
+  }
 }
 
 // An empty route is dotted. Those go first, so that an occupied one keeps its color at a crossing.
@@ -87,6 +99,7 @@ fn Scene.draw_landscape(self, edit frame: Frame) {
 }
 
 fn Scene.background(self, cell: Cell) -> Color {
+  if @shaded.has(cell) { return palette.map_shadow }
   if @eighths_of_ground(cell) < 4 { @sky(cell) } else { palette.ground(@percent_down(cell)) }
 }
 
@@ -128,7 +141,9 @@ fn Scene.label_route(edit self, edit frame: Frame, area: Mountain, now: Snapshot
     "×"
   }
 
-  text = "{if kind is :gated_run { "‡" } else { "" }}{area.key(route)}{sign}"
+  gate = if kind is :gated_run { "‡" } else { "" }
+  shadow = if area.routes[route].shadow is none { "" } else { "◐" }
+  text = "{gate}{area.key(route)}{sign}{shadow}"
   spots = [50, 40, 60, 30, 70].map(percent => {
     cell = track[track.size * percent / 100].cell()
     Cell { ..cell, column: cell.column - text.char_count() / 2 }

@@ -4,7 +4,7 @@ import ./resort
 
 fn map(mountain: Size, lanes: [Str], tick: Size) -> Text {
   area = resort.puzzles[mountain - 1].area
-  var frame = Frame.new((48, 14))
+  var frame = Frame.new((45, 14))
   draw(edit frame, area, play_out(area, plan.written(area, lanes)), tick)
   frame.text()
 }
@@ -25,7 +25,7 @@ test "on the smallest map, no writing covers any other" {
   area = stage.area
   played = play_out(area, stage.known_plan)
   for tick in 0..=area.dusk {
-    var frame = Frame.new((48, 14))
+    var frame = Frame.new((45, 14))
     draw(edit frame, area, played, tick)
     var rest = frame.text()
     for place in area.places {

@@ -13,16 +13,28 @@ pub const village = 0
 // `east` and `height` only say where the place is drawn.
 pub data Place { name: Text, east: Percent, height: Percent }
 
-// `shuts` says whether the closing job stops skiers from entering.
+// `shuts` says whether the closing job stops skiers from entering. A linking lift joins two
+// valleys, and each of its directions is a route, with a last chair of its own.
 pub table Kind | is_run: Bool | shuts: Bool | label: Str {
   open_run     | true         | false       | "run"
   gated_run    | true         | true        | "run‡"
   lift         | false        | true        | "lift"
+  linking_lift | false        | true        | "link"
 }
 
 // A run or a lift, which goes one way between two places. It's drawn bowed to its left by `bend`
-// percent of its length.
-pub data Route { name: Text, kind: Kind, from: Size, to: Size, ticks: Ticks, bend: Int = 0 }
+// percent of its length. From the tick of its `shadow`, a run is too icy to have a skier on it.
+pub data Route {
+  name: Text,
+  kind: Kind,
+  from: Size,
+  to: Size,
+  ticks: Ticks,
+  bend: Int = 0,
+  shadow: Size? = none,
+}
+
+pub fn Route.is_in_shadow(self, tick: Size) -> Bool { @shadow is some(falls) and falls <= tick }
 
 pub data Patroller { name: Text, post: Size = village }
 

@@ -7,6 +7,7 @@ pub const strong = Style { bold: true }
 pub const alarm = Style { color: :red, bold: true }
 pub const success = Style { color: :green, bold: true }
 pub const skier = Style { color: :yellow, bold: true }
+pub const shadow = Style { color: :magenta, bold: true }
 pub const key = Style { color: :cyan, bold: true }
 
 pub const run_job = Color.green
@@ -19,6 +20,7 @@ pub const map_patrol = Color.rgb(120, 235, 245)
 pub const map_trouble = Color.rgb(255, 95, 95)
 pub const map_home = Color.rgb(130, 240, 140)
 pub const map_name = Color.rgb(235, 240, 250)
+pub const map_shadow = Color.rgb(52, 18, 78)
 
 type Rgb = [Int; 3]
 

@@ -71,6 +71,7 @@ fn describe(area: Mountain, played: Evening, trouble: Trouble) -> Text {
       top = area.places[area.routes[route].from].name
       "{route_name(area, route)} fills again, as skiers can still reach {top}."
     }
+    :in_shadow(route) => "Shadow falls on {route_name(area, route)}, and a skier could be on it."
     :stuck(lane) => {
       shift = played.schedule.shifts[lane]
       goal = if shift.jobs_left.first() is some(job) {

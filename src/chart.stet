@@ -11,7 +11,7 @@ const bottom_margin = 1
 // These are in dots.
 const turn_length = 13.0
 const turn_width = 1.2
-const ridge_height = 4.5
+const ridge_height = 5.5
 
 pub data Cell { column: Int, row: Int }
 
@@ -55,11 +55,12 @@ pub fn Chart.track(self, area: Mountain, route: Route) -> List<Point> {
   })
 }
 
-// Returns the y of the skyline for each column. It's a jagged cone over every place and run.
+// Returns the y of the skyline for each column. It's a jagged cone over everything but the linking
+// lifts, which cross the open air.
 pub fn Chart.skyline(self, area: Mountain) -> List<F64> {
   var peaks = area.places.map(place => @point(place))
   for route in area.routes {
-    if route.kind.is_run { peaks.append(@track(area, route)) }
+    if route.kind is not :linking_lift { peaks.append(@track(area, route)) }
   }
 
   List.filled_by(@columns, column => {

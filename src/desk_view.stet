@@ -37,7 +37,7 @@ fn draw(work: Desk) {
     ("a b… 1 2…", "place job"),
     ("↑↓←→", "select"),
     ("[ ]", "reorder"),
-    ("+ -", "wait"),
+    ("+ -", "delay"),
     ("x", "remove"),
     ("u", "undo"),
   ])

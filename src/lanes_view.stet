@@ -28,7 +28,13 @@ pub fn draw(edit frame: Frame, work: Desk, played: Evening) {
     }
   }
 
-  draw_ruler(edit frame, area, played, left, tick_width)
+  draw_ruler(edit frame, area, left, tick_width)
+  if played.verdict is :lost(tick, trouble)
+      and trouble is not :unfinished(_)
+      and not work.plan.jobs.is_empty() {
+    frame.put(left + tick * tick_width, 1, "!", palette.alarm)
+  }
+
   frame.put(left + work.clock * tick_width, 1, "▼", palette.skier)
   for lane, pieces in lanes {
     row = ruler_rows + lane
@@ -42,7 +48,7 @@ pub fn draw(edit frame: Frame, work: Desk, played: Evening) {
   }
 }
 
-fn draw_ruler(edit frame: Frame, area: Mountain, played: Evening, left: Int, tick_width: Int) {
+fn draw_ruler(edit frame: Frame, area: Mountain, left: Int, tick_width: Int) {
   dusk_column = left + area.dusk * tick_width
   ticks_per_label = if tick_width >= 7 { 1 } else if tick_width >= 4 { 2 } else { 3 }
   frame.put(left, 1, "─".repeat(dusk_column - left) + "┐", palette.quiet)
@@ -57,10 +63,6 @@ fn draw_ruler(edit frame: Frame, area: Mountain, played: Evening, left: Int, tic
     if route.shadow is some(falls) {
       frame.put(left + falls * tick_width, 1, "◐{area.key(index)}", palette.shadow)
     }
-  }
-
-  if played.verdict is :lost(tick, trouble) and trouble is not :unfinished(_) {
-    frame.put(left + tick * tick_width, 1, "!", palette.alarm)
   }
 }
 

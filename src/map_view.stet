@@ -227,7 +227,8 @@ fn Scene.write(edit self, edit frame: Frame, spots: [Cell], text: Str, style: St
   for offset, char in text.char_list() {
     cell = Cell { ..start, column: start.column + offset }
     if not @is_inside(cell) { continue }
-    frame.put(cell.column, cell.row, "{char}", Style { ..style, background: @background(cell) })
+    background = if style.reverse { palette.map_ink } else { @background(cell) }
+    frame.put(cell.column, cell.row, "{char}", Style { ..style, background })
     @taken.add(cell)
   }
 }

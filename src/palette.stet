@@ -20,6 +20,7 @@ pub const map_patrol = Color.rgb(120, 235, 245)
 pub const map_trouble = Color.rgb(255, 95, 95)
 pub const map_home = Color.rgb(130, 240, 140)
 pub const map_name = Color.rgb(235, 240, 250)
+pub const map_ink = Color.rgb(12, 22, 26)
 pub const map_shadow = Color.rgb(52, 18, 78)
 
 type Rgb = [Int; 3]

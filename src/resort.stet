@@ -15,7 +15,7 @@ pub const puzzles: List<Puzzle> = [
   ),
   Puzzle(
     twin_bowls(),
-    "Two runs leave the top, and neither has a gate. Get both patrollers up there before the lifts stop. Use ↑ ↓ to choose a lane, and + to wait.",
+    "Two runs leave the top, and neither has a gate. Get both patrollers up there before the lifts stop. Use ↑ ↓ to choose a lane, and + to delay a job.",
     [".1.....ac", "2.bd"],
   ),
   Puzzle(
@@ -117,7 +117,7 @@ fn twin_bowls() -> Mountain {
       lift("Twin Gondola", village, top, 3),
       lift("Dairy T-bar", dairy, top, 1),
       open_run("Castor", top, chapel, 1),
-      open_run("Pollux", top, dairy, 2),
+      open_run("Pollux", top, dairy, 2, bend: -24),
       open_run("Pilgrim", chapel, village, 1),
       open_run("Milk Run", dairy, village, 2),
     ],

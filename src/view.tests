@@ -112,8 +112,7 @@ test "no keys break the screen, at any size" (choices: List<u8>, wider: u8, tall
 }
 
 test "a shadow is shown in the list and on the ruler, and explained when it catches a skier" {
-  expect screen(5, "").contains("North Face   run  10m   ◐15:35")
-    and screen(5, "2{down}a").contains("─◐a─")
+  expect screen(5, "").contains("North Face   run  10m   ◐15:35") and screen(5, "").contains("─◐a─")
   expect screen(5, "1")
     .contains("15:35 Shadow falls on North Face (a), and a skier could be on it.")
 }

@@ -25,6 +25,11 @@ pub type Desk {
 
 pub fn Desk.new(stage: Puzzle) -> Desk { Desk { stage: Frozen.of(stage) } }
 
+// Returns a desk on which to look through the known plan.
+pub fn Desk.with_known_plan(stage: Puzzle) -> Desk {
+  Desk { stage: Frozen.of(stage), plan: stage.known_plan }
+}
+
 pub fn Desk.evening(self) -> Evening { play_out(@stage.area, @plan) }
 
 pub fn Desk.stars(self) -> Size {

@@ -14,25 +14,7 @@ const job_list_columns = 35
 const playing_pace = 450ms
 
 pub fn show(edit work: Desk) {
-  draw(work)
-  handle_edits(edit work)
-  handle_clock(edit work)
-}
-
-fn draw(work: Desk) {
-  played = work.evening()
-  heading(work)
-  ui.row(height: :fill, () => {
-    ui.canvas((edit frame) => map_view.draw(edit frame, work.stage.area, played, work.clock))
-    ui.canvas(
-      width: :fixed(job_list_columns),
-      (edit frame) => draw_job_list(edit frame, work, played),
-    )
-  })
-
-  lane_rows = lanes_view.ruler_rows + work.stage.area.patrollers.size
-  ui.canvas(height: :fixed(lane_rows), (edit frame) => lanes_view.draw(edit frame, work, played))
-  ui.column(height: :fixed(2), padding: (1, 0), () => status(work, played))
+  draw(work, work.stage.area.name)
   key_help.show([
     ("a b… 1 2…", "place job"),
     ("↑↓←→", "select"),
@@ -45,18 +27,52 @@ fn draw(work: Desk) {
     (", .", "step"),
     ("space", "play"),
     ("enter", "outcome"),
-    ("X", "clear"),
+
+    ("S", "solution"),
     ("n", "next"),
     ("q", "menu"),
   ])
+
+  handle_edits(edit work)
+  handle_cursor(edit work)
+  handle_clock(edit work)
 }
 
-fn heading(work: Desk) {
+pub fn show_known_plan(edit work: Desk) {
+  draw(work, "{work.stage.area.name}: a known winning plan")
+  ui.label(" This isn't your plan, so it can't be changed, and it earns no stars.")
+  key_help.show([
+    ("↑↓←→", "select"),
+    (", .", "step"),
+    ("space", "play"),
+    ("q", "back to your plan"),
+  ])
+  handle_cursor(edit work)
+  handle_clock(edit work)
+}
+
+fn draw(work: Desk, title: Str) {
+  played = work.evening()
+  heading(work, title)
+  ui.row(height: :fill, () => {
+    ui.canvas((edit frame) => map_view.draw(edit frame, work.stage.area, played, work.clock))
+    ui.canvas(
+      width: :fixed(job_list_columns),
+      (edit frame) => draw_job_list(edit frame, work, played),
+    )
+  })
+
+  lane_rows = lanes_view.ruler_rows + work.stage.area.patrollers.size
+  ui.canvas(height: :fixed(lane_rows), (edit frame) => lanes_view.draw(edit frame, work, played))
+  ui.column(height: :fixed(2), padding: (1, 0), () => status(work, played))
+}
+
+fn heading(work: Desk, title: Str) {
   area = work.stage.area
   best = if work.best is some(score) { "best {score} {report.stars(work.stars())}  " } else { "" }
 
   ui.row(() => {
-    ui.label(" {area.name}", style: palette.strong)
+    ui.label(" {title}", style: palette.strong)
     ui.spacer()
     ui.label("{best}par {work.stage.par}  dusk {clock_time(area.dusk)} ")
   })
@@ -103,10 +119,6 @@ fn handle_edits(edit work: Desk) {
     if ui.is_pressed(:char(work.stage.area.key(route))) { work.place(route) }
   }
 
-  if ui.is_pressed(:up) { work.change_lane(-1) }
-  if ui.is_pressed(:down) { work.change_lane(1) }
-  if ui.is_pressed(:left) { work.move_cursor(-1) }
-  if ui.is_pressed(:right) { work.move_cursor(1) }
   if ui.is_pressed(:char('[')) { work.reorder(-1) }
   if ui.is_pressed(:char(']')) { work.reorder(1) }
   if ui.is_pressed(:char('+')) or ui.is_pressed(:char('=')) { work.change_wait(1) }
@@ -117,6 +129,13 @@ fn handle_edits(edit work: Desk) {
 
   if ui.is_pressed(:char('X')) { work.clear() }
   if ui.is_pressed(:char('u')) { work.undo() }
+}
+
+fn handle_cursor(edit work: Desk) {
+  if ui.is_pressed(:up) { work.change_lane(-1) }
+  if ui.is_pressed(:down) { work.change_lane(1) }
+  if ui.is_pressed(:left) { work.move_cursor(-1) }
+  if ui.is_pressed(:right) { work.move_cursor(1) }
 }
 
 fn handle_clock(edit work: Desk) {

@@ -2,7 +2,8 @@
 import ./desk { Desk }
 import ./resort
 
-pub type Screen = menu | planning
+// The known plan has a desk of its own, so that it leaves the player's plan and score alone.
+pub type Screen = menu | planning | known_plan(Desk)
 
 pub data Game { desks: List<Desk>, chosen: Size = 0, screen: Screen = :menu }
   where chosen < desks.size

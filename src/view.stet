@@ -1,5 +1,6 @@
 // The whole screen, and the keys that go from one view to another.
 import extra/term_ui as ui
+import ./desk { Desk }
 import ./desk_view
 import ./game { Game }
 import ./menu_view
@@ -13,6 +14,7 @@ pub fn show(edit state: Game) {
     match state.screen {
       :menu => menu_view.show(edit state)
       :planning => planning(edit state)
+      :known_plan(_) => known_plan(edit state)
     }
   })
 }
@@ -24,8 +26,17 @@ fn ask_for_room() {
 
 fn planning(edit state: Game) {
   desk_view.show(edit state.desk())
+  if ui.is_pressed(:char('S')) {
+    state.screen = :known_plan(Desk.with_known_plan(state.desk().stage))
+  }
+
   if ui.is_pressed(:char('n')) { state.choose_next(1) }
   if is_leaving() { state.screen = :menu }
+}
+
+fn known_plan(edit state: Game) {
+  if edit state.screen is :known_plan(shown) { desk_view.show_known_plan(edit shown) }
+  if is_leaving() or ui.is_pressed(:char('S')) { state.screen = :planning }
 }
 
 fn is_leaving() -> Bool { ui.is_pressed(:char('q')) or ui.is_pressed(:escape) }

@@ -116,3 +116,10 @@ test "a shadow is shown in the list and on the ruler, and explained when it catc
   expect screen(5, "1")
     .contains("15:35 Shadow falls on North Face (a), and a skier could be on it.")
 }
+
+test "the known plan can be looked through, but not changed or scored" {
+  expect screen(1, "1S").contains("a known winning plan") and screen(1, "1SXb").contains("Score 50")
+  expect screen(1, "1S..").contains("▼ 15:10 Ada closes 1")
+  expect screen(1, "1S\r.q") == screen(1, "1")
+  expect screen(1, "Sqq").contains("0 of 24 stars")
+}

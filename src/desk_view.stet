@@ -30,6 +30,7 @@ pub fn show(edit work: Desk) {
 
     ("S", "solution"),
     ("n", "next"),
+    ("?", "help"),
     ("q", "menu"),
   ])
 

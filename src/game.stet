@@ -5,8 +5,12 @@ import ./resort
 // The known plan has a desk of its own, so that it leaves the player's plan and score alone.
 pub type Screen = menu | planning | known_plan(Desk)
 
-pub data Game { desks: List<Desk>, chosen: Size = 0, screen: Screen = :menu }
-  where chosen < desks.size
+pub data Game {
+  desks: List<Desk>,
+  chosen: Size = 0,
+  screen: Screen = :menu,
+  is_help_open: Bool = false,
+} where chosen < desks.size
 
 pub fn Game.new() -> Game { Game { desks: resort.puzzles.map(stage => Desk.new(stage)) } }
 

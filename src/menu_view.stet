@@ -35,7 +35,7 @@ fn draw(state: Game) {
   })
 
   ui.column(height: :fixed(4), padding: (1, 1), () => ui.text(stage.lesson))
-  key_help.show([("↑↓", "choose"), ("enter", "play"), ("q", "quit")])
+  key_help.show([("↑↓", "choose"), ("enter", "play"), ("?", "how to play"), ("q", "quit")])
 }
 
 fn mountain_list(state: Game) {

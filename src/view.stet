@@ -3,6 +3,7 @@ import extra/term_ui as ui
 import ./desk { Desk }
 import ./desk_view
 import ./game { Game }
+import ./help_view
 import ./menu_view
 
 const min_columns = 80
@@ -11,6 +12,8 @@ const min_rows = 24
 pub fn show(edit state: Game) {
   ui.with_size((columns, rows) => {
     if columns < min_columns or rows < min_rows { return ask_for_room() }
+    if state.is_help_open { return help(edit state) }
+    if ui.is_pressed(:char('?')) { state.is_help_open = true }
     match state.screen {
       :menu => menu_view.show(edit state)
       :planning => planning(edit state)
@@ -22,6 +25,13 @@ pub fn show(edit state: Game) {
 fn ask_for_room() {
   ui.text("Please make the window at least {min_columns} by {min_rows}, or press q to quit.")
   if ui.is_pressed(:char('q')) { ui.quit() }
+}
+
+fn help(edit state: Game) {
+  help_view.show()
+  if is_leaving() or ui.is_pressed(:char('?')) or ui.is_pressed(:enter) {
+    state.is_help_open = false
+  }
 }
 
 fn planning(edit state: Game) {

@@ -123,3 +123,14 @@ test "the known plan can be looked through, but not changed or scored" {
   expect screen(1, "1S\r.q") == screen(1, "1")
   expect screen(1, "Sqq").contains("0 of 24 stars")
 }
+
+test "the help opens over any screen, and goes back to it" {
+  keys = each("", "\r1", "\rS")
+  expect after_typing("{keys}?").contains("How to play")
+  expect after_typing("{keys}?bq") == after_typing(keys)
+}
+
+test "no words are cut short on the smallest screen" {
+  shown = screen(each(1..=8), each("", "1", "2", "a", "1a2", "q", "S", "S.....", "?"))
+  expect not shown.replace("a b… 1 2…", "").contains("…")
+}

@@ -18,6 +18,13 @@ test "q quits, and the terminal is put back" {
   expect Stdout.out.contains("Larch")
 }
 
+test "Esc goes back to the menu, and a key that's right behind it still counts" {
+  run_as_written()
+  Stdin.after(1s, "\r1ba")
+  Stdin.after(2s, "\x1bq")
+  expect main() == 0 and Stdout.out.contains("Everyone is home!")
+}
+
 test "Ctrl-C isn't a success" {
   run_as_written()
   Stdin.after(1s, "\x03")

@@ -18,3 +18,27 @@ test "stars follow the score" {
   expect puzzles[0].par == 50
   expect [30, 44, 45, 49, 50, 55].map(score => Int(puzzles[0].stars(score))) == [1, 1, 2, 2, 3, 3]
 }
+
+test "linking lifts and shadows come only on later mountains" {
+  has_link = puzzles.map(stage => stage.area.routes.any(route => route.kind is :linking_lift))
+  has_shadow = puzzles.map(stage => stage.area.routes.any(route => route.shadow is not none))
+  expect has_link.find(true) == 5 and has_shadow.find(true) == 4
+}
+
+test "each route has a key of its own, which isn't a command's" {
+  for stage in puzzles {
+    for route in 0..stage.area.routes.size {
+      key = stage.area.key(route)
+      expect key is 'a'..='m' | '1'..='9' and stage.area.route_with_key(key) == route
+    }
+  }
+}
+
+test "runs go downhill on the map, and lifts within a valley go up" {
+  for stage in puzzles {
+    for route in stage.area.routes {
+      drop = stage.area.places[route.from].height - stage.area.places[route.to].height
+      expect route.kind is :linking_lift or (drop > 0) == route.kind.is_run
+    }
+  }
+}

@@ -134,3 +134,21 @@ test "no words are cut short on the smallest screen" {
   shown = screen(each(1..=8), each("", "1", "2", "a", "1a2", "q", "S", "S.....", "?"))
   expect not shown.replace("a b… 1 2…", "").contains("…")
 }
+
+test "every mountain's par can be reached from the keyboard" {
+  var keys = "\r"
+  for work in Game.new().desks {
+    area = work.stage.area
+    for patroller in 0..area.patrollers.size {
+      for job in work.stage.known_plan.lane(patroller) {
+        keys.add("{area.key(job.route)}{"+".repeat(job.wait)}")
+      }
+
+      keys.add(down)
+    }
+
+    keys.add("n")
+  }
+
+  expect after_typing("{keys}q").contains("24 of 24 stars")
+}

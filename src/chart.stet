@@ -5,7 +5,6 @@ import ./mountain { Mountain, Place, Route }
 
 // These margins, in cells, leave room for names.
 const side_margin = 2
-const top_margin = 1
 const bottom_margin = 1
 
 // These are in dots.
@@ -30,6 +29,7 @@ pub fn Point.cell(self) -> Cell {
 }
 
 pub fn Chart.point(self, place: Place) -> Point {
+  top_margin = 1 + @rows / 15
   column = side_margin + place.east * (@columns - 1 - 2 * side_margin) / 100
   row = top_margin + (100 - place.height) * (@rows - 1 - top_margin - bottom_margin) / 100
   Point { x: (F64(column) + 0.5) * F64(columns_per_cell), y: (F64(row) + 0.5) * F64(rows_per_cell) }
@@ -51,8 +51,19 @@ pub fn Chart.track(self, area: Mountain, route: Route) -> List<Point> {
     }
 
     aside = (F64(route.bend) / 100.0 + weave / length) * (pi * share).sin()
-    Point { x: from.x + across * share + down * aside, y: from.y + down * share - across * aside }
+    @keep_inside(Point {
+      x: from.x + across * share + down * aside,
+      y: from.y + down * share - across * aside,
+    })
   })
+}
+
+// In a long, thin frame a route can bow past the edge, so it runs along the edge instead.
+fn Chart.keep_inside(self, point: Point) -> Point {
+  Point {
+    x: point.x.clamp(0.0, F64(@columns * columns_per_cell - 1)),
+    y: point.y.clamp(0.0, F64(@rows * rows_per_cell - 1)),
+  }
 }
 
 // Returns the y of the skyline for each column. It's a jagged cone over everything but the linking

@@ -144,9 +144,10 @@ fn Scene.label_route(edit self, edit frame: Frame, area: Mountain, now: Snapshot
   gate = if kind is :gated_run { "‡" } else { "" }
   shadow = if area.routes[route].shadow is none { "" } else { "◐" }
   text = "{gate}{area.key(route)}{sign}{shadow}"
+  width = text.char_count()
   spots = [50, 40, 60, 30, 70].map(percent => {
     cell = track[track.size * percent / 100].cell()
-    Cell { ..cell, column: cell.column - text.char_count() / 2 }
+    @within_sides(Cell { ..cell, column: cell.column - width / 2 }, width)
   })
 
   style = Style { color: route_color(now, route), bold: true, reverse: not kind.is_run }
@@ -186,8 +187,7 @@ fn Scene.name_place(edit self, edit frame: Frame, area: Mountain, place: Size, i
     (0, 1),
     (1 - width, 1),
   ] {
-    column = min(max(cell.column + across, 0), @chart.columns - width)
-    spots.push(Cell { column, row: cell.row + down })
+    spots.push(@within_sides(Cell { column: cell.column + across, row: cell.row + down }, width))
   }
 
   spots.sort_by(
@@ -231,6 +231,10 @@ fn Scene.write(edit self, edit frame: Frame, spots: [Cell], text: Str, style: St
     frame.put(cell.column, cell.row, "{char}", Style { ..style, background })
     @taken.add(cell)
   }
+}
+
+fn Scene.within_sides(self, start: Cell, width: Size) -> Cell {
+  Cell { ..start, column: start.column.clamp(0, @chart.columns - width) }
 }
 
 fn Scene.is_free(self, cell: Cell) -> Bool { @is_inside(cell) and not @taken.has(cell) }

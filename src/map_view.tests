@@ -20,12 +20,13 @@ test "a route shows its direction until it's shut, which a run with no gate neve
   expect map(1, ["1ba"], 7).contains("1×") and map(1, ["1ba"], 7).contains("b↘")
 }
 
-test "on the smallest map, no writing covers any other" {
+test "at any size, all of the writing is on the map, and none covers any other" {
+  size = each((45, 14), (105, 30), (200, 14), (45, 50))
   stage = resort.puzzles[each(0..resort.puzzles.size)]
   area = stage.area
   played = play_out(area, stage.known_plan)
   for tick in 0..=area.dusk {
-    var frame = Frame.new((45, 14))
+    var frame = Frame.new(size)
     draw(edit frame, area, played, tick)
     var rest = frame.text()
     for place in area.places {

@@ -1,5 +1,4 @@
 // The game's colors. Each is backed up by a shape or a word, for terminals that have none.
-import arrays
 import extra/tui { Color, Style }
 
 pub const quiet = Style { dim: true }
@@ -35,7 +34,9 @@ pub fn sky(percent_down: Int, percent_of_evening: Int) -> Color {
 pub fn ground(percent_down: Int) -> Color { color(blend([58, 66, 88], [12, 22, 26], percent_down)) }
 
 fn blend(from: Rgb, to: Rgb, percent: Int) -> Rgb {
-  arrays.map([0, 1, 2], part => from[part] + (to[part] - from[part]) * percent / 100)
+  var parts = from
+  for index, target in to { parts[index] += (target - from[index]) * percent / 100 }
+  parts
 }
 
 fn color(parts: Rgb) -> Color { :rgb(u8(parts[0]), u8(parts[1]), u8(parts[2])) }

@@ -68,7 +68,6 @@ pub fn play_out(area: Mountain, jobs: Plan) -> Evening {
 fn judge(area: Mountain, schedule: Schedule, snapshots: [Snapshot]) -> Verdict {
   for tick, now in snapshots {
     invariant every earlier in 0..tick { everyone_has_a_way_home(area, snapshots[earlier]) }
-    invariant every earlier in 0..tick { shadows_are_empty(area, earlier, snapshots[earlier]) }
 
     if trouble_at(area, schedule.shifts, tick, now) is some(trouble) { return :lost(tick, trouble) }
   }

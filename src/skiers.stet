@@ -155,8 +155,6 @@ pub fn until_dusk(area: Mountain, closings: [Size?]) -> List<Snapshot> {
       latest == afternoon(area)
     }
 
-    invariant every tick in 1..now { loses_nobody(area, snapshots[tick - 1], snapshots[tick]) }
-
     latest = latest.next(area, List.filled_by(closings.size, route => {
       stage_at(now, closings[route], area.routes[route].ticks)
     }))

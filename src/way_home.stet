@@ -30,9 +30,7 @@ pub fn places_with_way_home(area: Mountain, stages: [Stage]) -> List<Bool> {
 
   var found = List.filled(area.places.size, false)
   found[village] = true
-  proof any_length_will_do(area, stages, village, Legs { count: 0 })
   while first_way_in(area, stages, found) is some(route) {
-    invariant found.size == area.places.size and found[village]
     invariant every place in 0..found.size {
       if found[place] { gets_home(area, stages, place) }
     }

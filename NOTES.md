@@ -18,3 +18,21 @@
 5. Every mountain can be won, and its par can be reached.
 6. Keeping a run open longer never scores less, and a plan that loses scores nothing.
 7. Arranging my plan never doubles a job, or loses one that I didn't remove.
+
+## Other rules
+- Time goes in ticks of five minutes, from 15:00. Skiers may move at any speed within a tick.
+- The village could always send out more skiers, by any lift that's still open there.
+- A run or lift has one job at most, since sweeping twice never helps. So a run that fills again
+  loses the plan at once. Pressing the key of a job that's placed moves it, with its delay.
+- A lift takes no more skiers from the moment that its last chair leaves. Other patrollers may ride
+  that chair, and none after it.
+- Each direction of a linking lift is a job of its own.
+- A patroller takes the quickest way by the lifts that are working now, and chooses again at each
+  place. They don't foresee a closing. A tie goes to the route that's listed first.
+- Travel clears nothing, and patrollers may ski past a shut gate or through a shadow.
+- A delay is spent at the job's start, after the travel. It's always shorter than the whole evening.
+- After the last job, a patroller goes home. One who can't reach a job or home loses the plan.
+- A sweep that ends exactly at its shadow, or at dusk, is in time.
+- Only the earliest trouble is put in words, but the map goes on showing the rest of the evening.
+- Any win earns one star, nine tenths of par two, and par three. Looking at the known plan earns
+  none, and costs none.

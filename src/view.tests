@@ -98,6 +98,7 @@ test "a window that's too small says so, and loses nothing" {
 }
 
 test "no keys break the screen, at any size" (choices: List<u8>, wider: u8, taller: u8) {
+  set_time_limit(120s)  // It draws a frame for each key.
   var state = Game.new(), session = ui.Session.new((80 + wider / 8, 24 + taller / 16))
   session.send_keys("{down.repeat(Int(wider) % 8)}\r")
   _ = render(edit session, edit state)

@@ -23,6 +23,11 @@ fn lane(shown: Str, name: Str) -> Text {
   (row else panic("there's no such lane")).replace(" ", "").replace("╌", "")
 }
 
+// Returns the ruler above the lanes, which ends at dusk.
+fn ruler(shown: Str) -> Text {
+  (shown.lines().first_where(line => line.contains("─┴─")) else panic("there's no ruler")).trim()
+}
+
 test "a new mountain shows its jobs and its lesson" {
   expect screen(1, "").contains("1 Larch Chair  lift 10m")
   expect screen(1, "").contains("Close the lift first")
@@ -43,6 +48,42 @@ test "a loss says when and why" {
     .contains("15:10 Ada is stuck at Village: no lift leads to Rock Chair (2).")
   expect screen(1, "1+++ba")
     .contains("15:35 It's dusk, and a skier could still be on Home Run (a).")
+}
+
+test "a patroller who isn't home at dusk is trouble, even with jobs still to place" {
+  expect screen(4, "bc").contains("! 15:55 It's dusk, and Ada isn't home.\n")
+  expect screen(4, "bcx").contains("No trouble so far. Still to place: 1 2 3 a c d\n")
+  expect screen(3, "{down}21").contains("! 15:55 It's dusk, and Bo isn't home.\n")
+}
+
+test "getting home exactly at dusk is in time, and any later is marked on the ruler" {
+  in_time = screen(1, "1++")
+  expect in_time.contains("No trouble so far. Still to place: a b\n")
+  expect not ruler(in_time).contains("!")
+
+  late = screen(1, "1+++")
+  expect late.contains("! 15:35 It's dusk, and Ada isn't home.\n") and late.contains("▼ 15:25")
+  expect ruler(late).ends_with("─!")
+  expect ruler(screen(1, "1+++\r")).ends_with("─▼")
+}
+
+test "a patroller who would get stuck only after dusk isn't home" {
+  expect screen(3, "{down}21ab").contains("! 15:55 It's dusk, and Bo isn't home.\n")
+}
+
+test "of several patrollers who aren't home, the topmost is named" {
+  expect screen(4, "3b{down}c1").contains("! 15:55 It's dusk, and Ada isn't home.\n")
+}
+
+test "earlier trouble comes before a patroller who isn't home" {
+  expect screen(1, "b+++")
+    .contains("! 15:25 Meadow (b) fills again, as skiers can still reach Larch Top.\n")
+}
+
+test "with every job placed, a skier who is still out comes before a patroller" {
+  shown = screen(1, "1+++ba")
+  expect shown.contains("! 15:35 It's dusk, and a skier could still be on Home Run (a).\n")
+  expect not ruler(screen(1, "1+++ba,")).contains("!")
 }
 
 test "a lane shows travel, waits and jobs" {

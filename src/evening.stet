@@ -39,6 +39,14 @@ spec fn is_deserted(area: Mountain, now: Snapshot) -> Bool {
     })
 }
 
+spec fn is_home_by_dusk(area: Mountain, shift: Shift) -> Bool {
+  shift.progress is :home and shift.end <= area.dusk
+}
+
+spec fn has_jobs_to_place(area: Mountain, jobs: Plan) -> Bool {
+  any route in 0..area.routes.size { not jobs.jobs.any(job => job.route == route) }
+}
+
 pub fn play_out(area: Mountain, jobs: Plan) -> Evening {
   claim result.snapshots == skiers.until_dusk(area, result.schedule.closings)
   claim if result.verdict is :won(_) {
@@ -51,7 +59,24 @@ pub fn play_out(area: Mountain, jobs: Plan) -> Evening {
 
   claim if result.verdict is :won(_) { is_deserted(area, result.snapshots[area.dusk]) }
   claim if result.verdict is :won(_) {
-    every shift in result.schedule.shifts { shift.progress is :home and shift.end <= area.dusk }
+    every shift in result.schedule.shifts { is_home_by_dusk(area, shift) }
+  }
+
+  // With jobs still to place, the player is told that this is no trouble, so it must hide none.
+  claim if result.verdict is :lost(_, :unfinished(_)) and has_jobs_to_place(area, jobs) {
+    (every shift in result.schedule.shifts { is_home_by_dusk(area, shift) })
+      and every tick, now in result.snapshots {
+        everyone_has_a_way_home(area, now)
+          and shadows_are_empty(area, tick, now)
+          and every route in 0..area.routes.size { not now.is_refilled(route) }
+      }
+  }
+
+  // Whoever is called late really is, and is the topmost who is.
+  claim if result.verdict is :lost(tick, :late(lane)) {
+    tick == area.dusk
+      and not is_home_by_dusk(area, result.schedule.shifts[lane])
+      and every above in 0..lane { is_home_by_dusk(area, result.schedule.shifts[above]) }
   }
 
   claim if result.verdict is :lost(tick, :stranded(place)) {

@@ -1,4 +1,6 @@
 // A Session runs the view with no terminal.
+import random
+import ./mountain { clock_time }
 
 const up = "\x1b[A"
 const down = "\x1b[B"
@@ -84,6 +86,46 @@ test "with every job placed, a skier who is still out comes before a patroller" 
   shown = screen(1, "1+++ba")
   expect shown.contains("! 15:35 It's dusk, and a skier could still be on Home Run (a).\n")
   expect not ruler(screen(1, "1+++ba,")).contains("!")
+}
+
+// Returns a desk with only some of the jobs placed, and nothing wrong before dusk.
+fn partly_planned(edit rng: random.Rng, blank: Desk) -> Desk {
+  area = blank.stage.area
+  loop {
+    var work = blank
+    for _ in 0..rng.between(1, area.routes.size - 1) {
+      work.change_lane(rng.below(area.patrollers.size))
+      work.place(rng.below(area.routes.size))
+      if rng.below(2) == 0 { work.change_wait(rng.below(area.dusk)) }
+    }
+
+    if work.evening().verdict is :lost(_, :unfinished(_) | :late(_)) { return work }
+  }
+}
+
+test "with jobs still to place, the line and the ruler say who isn't home at dusk" (seed: u64) {
+  var rng = random.new(seed), state = Game.new(), session = ui.Session.new((80, 24))
+  state.choose_next(rng.below(state.desks.size))
+  state.screen = :planning
+  edit work = state.desk()
+  work = partly_planned(edit rng, work)
+  work.move_cursor(-work.cursor.passed)  // With no job selected, the lanes don't scroll.
+  (area, jobs, played) = (work.stage.area, work.plan.jobs, work.evening())
+
+  shown = render(edit session, edit state)
+  still_out = played.schedule.shifts.find_where(shift => {
+    shift.progress is :stuck or shift.leg_at(area.dusk) is not none
+  })
+
+  if still_out is some(topmost) {
+    name = area.patrollers[topmost].name
+    expect shown.contains("\n ! {clock_time(area.dusk)} It's dusk, and {name} isn't home.\n")
+    expect ruler(shown).ends_with("!") and not shown.contains("No trouble")
+  } else {
+    expect shown.contains("\n No trouble so far. Still to place: ")
+    expect not ruler(shown).contains("!") and not shown.contains("isn't home")
+    expect jobs.all(job => not played.snapshots[area.dusk].is_occupied(job.route))
+  }
 }
 
 test "a lane shows travel, waits and jobs" {

@@ -7,6 +7,8 @@
   the rest have none.
 - **Should progress be saved?** The spec doesn't ask for it, so the game touches no files. Plans and
   best scores last until it's quit, and every mountain can be played from the start.
+- **Is a patroller home who is in the Village at dusk, with a job still to do?** I took it that they
+  aren't, as their lane's ⌂ comes later, and that job can't be over by dusk.
 
 ## Rules that must always hold
 1. My plan never wins if, at any time, a place that could hold a skier has no way home, and I'm
@@ -18,6 +20,9 @@
 5. Every mountain can be won, and its par can be reached.
 6. Keeping a run open longer never scores less, and a plan that loses scores nothing.
 7. Arranging my plan never doubles a job, or loses one that I didn't remove.
+8. I'm never told that there's no trouble so far when, by the plan as it stands, a patroller isn't
+   home at dusk.
+9. I'm never told that a patroller isn't home who is home by dusk.
 
 ## Other rules
 - Time goes in ticks of five minutes, from 15:00. Skiers may move at any speed within a tick.
@@ -32,7 +37,14 @@
 - Travel clears nothing, and patrollers may ski past a shut gate or through a shadow.
 - A delay is spent at the job's start, after the travel. It's always shorter than the whole evening.
 - After the last job, a patroller goes home. One who can't reach a job or home loses the plan.
-- A sweep that ends exactly at its shadow, or at dusk, is in time.
+- A sweep that ends exactly at its shadow, or at dusk, is in time. So is getting home at dusk.
 - Only the earliest trouble is put in words, but the map goes on showing the rest of the evening.
+- With jobs still to place, "No trouble so far" means that nothing is wrong, except that the runs
+  and lifts with no job yet are still open at dusk.
+- A patroller who isn't home at dusk is trouble at dusk, with a `!` on the ruler unless the clock's
+  mark is there. Of several, the topmost is named. One who would get stuck only after dusk isn't
+  home, but being stuck at dusk itself, like a stranding, a refill or a shadow then, is told first.
+- Once every job is placed, a skier who could still be out at dusk is told before a late patroller,
+  and has no `!` on the ruler.
 - Any win earns one star, nine tenths of par two, and par three. Looking at the known plan earns
   none, and costs none.

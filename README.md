@@ -37,6 +37,10 @@ These hold for any mountain and any plan. They take as given when each job start
 working that out is only tested.
 - In a winning plan, every place that could hold a skier has a way home at every tick, no run could
   hold one once its shadow has fallen, and at dusk none could be outside the village.
+- If a plan with jobs still to place is judged only to be unfinished, every patroller is home by
+  dusk, and at no tick is a skier stranded or in a shadow, or a swept run filled again. Showing just
+  that verdict as "No trouble so far" is only tested.
+- A patroller is judged late only if they aren't home by dusk, and everyone in a lane above is.
 - A place is called stranded only if it's marked as possibly holding a skier, and has no way home.
 - Wherever a skier could go next is marked too, including a cleared run that they can enter. A place
   is emptied only by a job that starts there, and a run or lift only by its own job.

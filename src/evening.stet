@@ -31,6 +31,13 @@ spec fn shadows_are_empty(area: Mountain, tick: Int, now: Snapshot) -> Bool {
   }
 }
 
+// Nobody is stranded or in a shadow, and no run has filled again.
+spec fn skiers_are_safe(area: Mountain, tick: Int, now: Snapshot) -> Bool {
+  everyone_has_a_way_home(area, now)
+    and shadows_are_empty(area, tick, now)
+    and every route in 0..area.routes.size { not now.is_refilled(route) }
+}
+
 spec fn is_deserted(area: Mountain, now: Snapshot) -> Bool {
   now.fits(area)
     and (every route in 0..area.routes.size { not now.is_occupied(route) })
@@ -65,11 +72,7 @@ pub fn play_out(area: Mountain, jobs: Plan) -> Evening {
   // With jobs still to place, the player is told that this is no trouble, so it must hide none.
   claim if result.verdict is :lost(_, :unfinished(_)) and has_jobs_to_place(area, jobs) {
     (every shift in result.schedule.shifts { is_home_by_dusk(area, shift) })
-      and every tick, now in result.snapshots {
-        everyone_has_a_way_home(area, now)
-          and shadows_are_empty(area, tick, now)
-          and every route in 0..area.routes.size { not now.is_refilled(route) }
-      }
+      and every tick, now in result.snapshots { skiers_are_safe(area, tick, now) }
   }
 
   // Whoever is called late really is, and is the topmost who is.
@@ -86,18 +89,18 @@ pub fn play_out(area: Mountain, jobs: Plan) -> Evening {
 
   schedule = patrol.schedule(area, jobs)
   snapshots = skiers.until_dusk(area, schedule.closings)
-  verdict = judge(area, schedule, snapshots)
+  verdict = judge(area, jobs, schedule, snapshots)
   Evening { schedule, snapshots, verdict }
 }
 
-fn judge(area: Mountain, schedule: Schedule, snapshots: [Snapshot]) -> Verdict {
+fn judge(area: Mountain, jobs: Plan, schedule: Schedule, snapshots: [Snapshot]) -> Verdict {
   for tick, now in snapshots {
-    invariant every earlier in 0..tick { everyone_has_a_way_home(area, snapshots[earlier]) }
+    invariant every earlier in 0..tick { skiers_are_safe(area, earlier, snapshots[earlier]) }
 
     if trouble_at(area, schedule.shifts, tick, now) is some(trouble) { return :lost(tick, trouble) }
   }
 
-  if trouble_at_dusk(area, schedule.shifts, snapshots[area.dusk]) is some(trouble) {
+  if trouble_at_dusk(area, jobs, schedule.shifts, snapshots[area.dusk]) is some(trouble) {
     return :lost(area.dusk, trouble)
   }
 
@@ -106,9 +109,7 @@ fn judge(area: Mountain, schedule: Schedule, snapshots: [Snapshot]) -> Verdict {
 
 fn trouble_at(area: Mountain, shifts: [Shift], tick: Size, now: Snapshot) -> Trouble? {
   require now.fits(area)
-  claim if result is none {
-    everyone_has_a_way_home(area, now) and shadows_are_empty(area, tick, now)
-  }
+  claim if result is none { skiers_are_safe(area, tick, now) }
 
   if stranded_places(area, now).find(true) is some(place) { return :stranded(place) }
   for route in 0..area.routes.size {
@@ -120,12 +121,16 @@ fn trouble_at(area: Mountain, shifts: [Shift], tick: Size, now: Snapshot) -> Tro
 }
 
 // Places need no check here, since one that had a skier and a way home would fill a route.
-fn trouble_at_dusk(area: Mountain, shifts: [Shift], now: Snapshot) -> Trouble? {
+fn trouble_at_dusk(area: Mountain, jobs: Plan, shifts: [Shift], now: Snapshot) -> Trouble? {
+  late = shifts.find_where(shift => shift.progress is not :home or shift.end > area.dusk)
+
+  // A route with no job yet is bound to be unfinished, which mustn't hide a late patroller.
+  if late is some(lane) and not jobs.unplaced_routes(area).is_empty() { return :late(lane) }
   for route in 0..area.routes.size {
     if now.is_occupied(route) { return :unfinished(route) }
   }
 
-  :late(try shifts.find_where(shift => shift.progress is not :home or shift.end > area.dusk))
+  :late(try late)
 }
 
 // Returns, for each place, whether it could hold a skier who has no way home.

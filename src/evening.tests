@@ -47,10 +47,11 @@ test "a patroller who can't get back up loses" {
 
 test "a patroller who isn't home at dusk loses, though the slopes are empty" {
   area = resort.larch_hill()
-  done = play_out(area, plan.written(area, ["1ba"]))
+  jobs = plan.written(area, ["1ba"])
+  done = play_out(area, jobs)
   var slow = done.schedule
   slow.shifts[0].end = area.dusk + 1
-  expect judge(area, slow, done.snapshots) == :lost(7, :late(0))
+  expect judge(area, jobs, slow, done.snapshots) == :lost(7, :late(0))
 }
 
 // Returns a sample whose plan wins, which few do.

@@ -18,6 +18,18 @@ pub fn Plan.lane(self, lane: Size) -> List<Job> { @jobs.filter(job => job.lane =
 
 pub fn Plan.job_for(self, route: Size) -> Job? { @jobs.first_where(job => job.route == route) }
 
+pub fn Plan.unplaced_routes(self, area: Mountain) -> List<Size> {
+  claim result.is_empty()
+    == every route in 0..area.routes.size { @jobs.any(job => job.route == route) }
+
+  var routes = List<Size>()
+  for route in 0..area.routes.size {
+    if @job_for(route) is none { routes.push(route) }
+  }
+
+  routes
+}
+
 pub fn Plan.remove(edit self, route: Size) {
   claim every job: Job {
     @jobs.has(job) == ((old @jobs).has(job) and job.route != route)

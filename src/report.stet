@@ -8,7 +8,7 @@ import ./plan { Plan }
 import ./puzzle { Puzzle, max_stars }
 
 pub fn verdict(stage: Puzzle, jobs: Plan, played: Evening) -> Run {
-  missing = unplaced_keys(stage.area, jobs)
+  missing = jobs.unplaced_routes(stage.area).map(route => "{stage.area.key(route)}")
   match played.verdict {
     :won(score) => Run {
       text: "Everyone is home! {stars(stage.stars(score))}  Score {score}. {advice(stage, score)}",
@@ -53,15 +53,6 @@ pub fn stars(count: Size) -> Text { "★".repeat(count) + "☆".repeat(max_stars
 fn advice(stage: Puzzle, score: Int) -> Text {
   if score > stage.par { return "That beats par!" }
   if score == stage.par { "That's par." } else { "Sweep later to reach {stage.par}." }
-}
-
-fn unplaced_keys(area: Mountain, jobs: Plan) -> List<Text> {
-  var keys = List<Text>()
-  for route in 0..area.routes.size {
-    if jobs.job_for(route) is none { keys.push("{area.key(route)}") }
-  }
-
-  keys
 }
 
 fn describe(area: Mountain, played: Evening, trouble: Trouble) -> Text {

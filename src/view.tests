@@ -1,6 +1,8 @@
 // A Session runs the view with no terminal.
 import random
-import ./mountain { clock_time }
+import ./evening { play_out }
+import ./mountain { Mountain, clock_time }
+import ./plan { Job, Plan }
 
 const up = "\x1b[A"
 const down = "\x1b[B"
@@ -73,6 +75,16 @@ test "a patroller who would get stuck only after dusk isn't home" {
   expect screen(3, "{down}21ab").contains("! 15:55 It's dusk, and Bo isn't home.\n")
 }
 
+test "a patroller who gets stuck exactly at dusk is called stuck" {
+  expect screen(2, "1b{"+".repeat(12)}2").contains("! 16:10 Ada is stuck at Village")
+  expect screen(2, "1b{"+".repeat(13)}2").contains("! 16:10 It's dusk, and Ada isn't home.\n")
+}
+
+test "a patroller who is waiting in the Village for a job isn't home yet" {
+  shown = screen(2, "b1{"+".repeat(13)}")
+  expect shown.contains("! 16:10 It's dusk, and Ada isn't home.\n ▼ 16:10 Ada waits for 1\n")
+}
+
 test "of several patrollers who aren't home, the topmost is named" {
   expect screen(4, "3b{down}c1").contains("! 15:55 It's dusk, and Ada isn't home.\n")
 }
@@ -88,18 +100,17 @@ test "with every job placed, a skier who is still out comes before a patroller" 
   expect not ruler(screen(1, "1+++ba,")).contains("!")
 }
 
-// Returns a desk with only some of the jobs placed, and nothing wrong before dusk.
-fn partly_planned(edit rng: random.Rng, blank: Desk) -> Desk {
-  area = blank.stage.area
+// Returns a plan with only some of the jobs placed, and nothing wrong before dusk.
+fn partial_plan(edit rng: random.Rng, area: Mountain) -> Plan {
   loop {
-    var work = blank
-    for _ in 0..rng.between(1, area.routes.size - 1) {
-      work.change_lane(rng.below(area.patrollers.size))
-      work.place(rng.below(area.routes.size))
-      if rng.below(2) == 0 { work.change_wait(rng.below(area.dusk)) }
+    var jobs = Plan.new()
+    for position in 0..rng.between(1, area.routes.size - 1) {
+      route = rng.below(area.routes.size)
+      wait = if rng.below(2) == 0 { rng.below(area.dusk) } else { 0 }
+      jobs.put(Job { route, lane: rng.below(area.patrollers.size), wait }, position)
     }
 
-    if work.evening().verdict is :lost(_, :unfinished(_) | :late(_)) { return work }
+    if play_out(area, jobs).verdict is :lost(_, :unfinished(_) | :late(_)) { return jobs }
   }
 }
 
@@ -108,7 +119,12 @@ test "with jobs still to place, the line and the ruler say who isn't home at dus
   state.choose_next(rng.below(state.desks.size))
   state.screen = :planning
   edit work = state.desk()
-  work = partly_planned(edit rng, work)
+  for job in partial_plan(edit rng, work.stage.area).jobs {
+    work.change_lane(job.lane - work.cursor.lane)
+    work.place(job.route)
+    work.change_wait(job.wait)
+  }
+
   work.move_cursor(-work.cursor.passed)  // With no job selected, the lanes don't scroll.
   (area, jobs, played) = (work.stage.area, work.plan.jobs, work.evening())
 

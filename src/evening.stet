@@ -95,6 +95,7 @@ pub fn play_out(area: Mountain, jobs: Plan) -> Evening {
 
 fn judge(area: Mountain, jobs: Plan, schedule: Schedule, snapshots: [Snapshot]) -> Verdict {
   for tick, now in snapshots {
+    // Getting this far means that no earlier tick had trouble.
     invariant every earlier in 0..tick { skiers_are_safe(area, earlier, snapshots[earlier]) }
 
     if trouble_at(area, schedule.shifts, tick, now) is some(trouble) { return :lost(tick, trouble) }

@@ -74,3 +74,100 @@ test "the score counts each tick for which each run was still open" (seed: u64) 
 
   expect score == 5 * open_ticks
 }
+
+// The model lists all that's wrong with an evening, in the order that NOTES.md says it's told.
+fn every_trouble(area: Mountain, jobs: Plan, played: Evening) -> List<Verdict> {
+  var found = List<Verdict>()
+  for tick in 0..=area.dusk {
+    for trouble in troubles_during(area, played, tick) { found.push(:lost(tick, trouble)) }
+  }
+
+  var skiers_out = List<Verdict>(), patrollers_out = List<Verdict>()
+  for route in 0..area.routes.size {
+    if could_have_a_skier(area, played, area.dusk, route) {
+      skiers_out.push(:lost(area.dusk, :unfinished(route)))
+    }
+  }
+
+  for lane, shift in played.schedule.shifts {
+    if shift.progress is :stuck or shift.legs.any(leg => leg.end > area.dusk) {
+      patrollers_out.push(:lost(area.dusk, :late(lane)))
+    }
+  }
+
+  is_complete = jobs.jobs.size == area.routes.size
+  found + if is_complete { skiers_out + patrollers_out } else { patrollers_out + skiers_out }
+}
+
+fn troubles_during(area: Mountain, played: Evening, tick: Size) -> List<Trouble> {
+  now = played.snapshots[tick]
+  has_begun = played.schedule.closings.map(closing => closing is some(start) and start <= tick)
+  var homeward: List<Int> = [village]
+  for _ in area.places {
+    for index, route in area.routes {
+      is_open = route.kind is :open_run or not has_begun[index]
+      if is_open and homeward.has(route.to) { _ = homeward.push_unique(route.from) }
+    }
+  }
+
+  var found = List<Trouble>()
+  for place, could in now.at_place {
+    if could and not homeward.has(place) { found.push(:stranded(place)) }
+  }
+
+  for index, route in area.routes {
+    if has_begun[index] and now.roaming[index] { found.push(:refilled(index)) }
+    if route.shadow is some(falls) and tick >= falls {
+      if could_have_a_skier(area, played, tick, index) { found.push(:in_shadow(index)) }
+    }
+  }
+
+  for lane, shift in played.schedule.shifts {
+    if shift.progress is :stuck and shift.end == tick { found.push(:stuck(lane)) }
+  }
+
+  found
+}
+
+fn could_have_a_skier(area: Mountain, played: Evening, tick: Size, route: Size) -> Bool {
+  start = played.schedule.closings[route] else return true
+  tick < start + area.routes[route].ticks or played.snapshots[tick].roaming[route]
+}
+
+// Checks a sample against the model, and returns its mountain and its verdict.
+fn judged_sample(edit rng: random.Rng) -> (Mountain, Verdict) {
+  area = samples.any_mountain(edit rng)
+  jobs = samples.any_plan(edit rng, area)
+  played = play_out(area, jobs)
+  match every_trouble(area, jobs, played).first() {
+    some(first) => expect played.verdict == first
+    none => expect played.verdict is :won(_)
+  }
+
+  (area, played.verdict)
+}
+
+test "a plan is lost at its first trouble, and wins if it has none" (seed: u64) {
+  var rng = random.new(seed)
+  _ = judged_sample(edit rng)
+}
+
+// A short run of the test above could miss the rare verdicts, and so could a change to the samples.
+test "the samples reach every verdict, and some win in spite of a shadow" {
+  var rng = random.new(1), seen = Set<Text>()
+  for _ in 0..4000 {
+    (area, outcome) = judged_sample(edit rng)
+    has_shadow = area.routes.any(route => route.is_in_shadow(area.dusk))
+    seen.add(match outcome {
+      :won(_) => if has_shadow { "won with a shadow" } else { "won" }
+      :lost(_, :stranded(_)) => "stranded"
+      :lost(_, :refilled(_)) => "refilled"
+      :lost(_, :in_shadow(_)) => "in shadow"
+      :lost(_, :stuck(_)) => "stuck"
+      :lost(_, :unfinished(_)) => "unfinished"
+      :lost(_, :late(_)) => "late"
+    })
+  }
+
+  expect seen.size == 8
+}

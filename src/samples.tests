@@ -3,16 +3,19 @@ import random
 import ./mountain { Kind, Mountain, Patroller, Place, Route }
 import ./plan { Job, Plan }
 
-// Lifts lead away from home and runs toward it, except for a few that could go anywhere.
+// Lifts lead away from home and runs toward it, except for a few that could go anywhere. A run
+// may have a shadow, which falls at any tick from the first to the one after dusk.
 pub fn any_mountain(edit rng: random.Rng) -> Mountain {
   count = rng.between(2, 4)
+  dusk = rng.between(0, 30)
   var routes = List<Route>()
   for upper in 1..count {
     for _ in 0..rng.between(1, 3) {
       kind = Kind.all[rng.below(Kind.all.size)]
       lower = rng.below(if rng.below(6) == 0 { count } else { upper })
       (from, to) = if kind.is_run { (upper, lower) } else { (lower, upper) }
-      routes.push(Route { name: "Route", kind, from, to, ticks: rng.between(1, 3) })
+      shadow: Size? = if kind.is_run and rng.below(4) == 0 { rng.below(dusk + 2) } else { none }
+      routes.push(Route { name: "Route", kind, from, to, ticks: rng.between(1, 3), shadow })
     }
   }
 
@@ -24,7 +27,7 @@ pub fn any_mountain(edit rng: random.Rng) -> Mountain {
       name: "Pat",
       post: rng.below(count),
     }),
-    dusk: rng.between(0, 30),
+    dusk,
   }
 }
 

@@ -44,6 +44,7 @@ working that out is only tested.
 - A place is called stranded only if it's marked as possibly holding a skier, and has no way home.
 - Wherever a skier could go next is marked too, including a cleared run that they can enter. A place
   is emptied only by a job that starts there, and a run or lift only by its own job.
+- No run or lift is shown empty until its job has lasted the route's whole length.
 - A plan never has two jobs for one route. Putting a job in or taking one out keeps all the others.
 
 That each mountain's known plan wins, and scores par, is checked when the program is built.

@@ -15,7 +15,19 @@ pub table Stage | has_patroller: Bool {
 // patroller.
 pub data Snapshot { stages: List<Stage>, at_place: List<Bool>, roaming: List<Bool> }
 
+// A job takes the whole of its route's `ticks`, counted from its `closing`.
+pub spec fn is_on_time(stage: Stage, now: Int, closing: Size?, ticks: Int) -> Bool {
+  match stage {
+    :pending => not (closing is some(start) and start <= now)
+    :starting => closing is some(start) and start == now
+    :under_way => closing is some(start) and start < now < start + ticks
+    :done => closing is some(start) and start + ticks <= now
+  }
+}
+
 pub fn stage_at(now: Size, closing: Size?, ticks: Ticks) -> Stage {
+  claim is_on_time(result, now, closing, ticks)
+
   start = closing else return :pending
   if now < start { return :pending }
   if now == start { return :starting }
@@ -36,6 +48,8 @@ pub fn Snapshot.is_occupied(self, route: Size) -> Bool {
 
 // Returns whether a route could have a skier whom its closing job has missed.
 pub fn Snapshot.is_refilled(self, route: Size) -> Bool {
+  claim result == (@roaming[route] and @stages[route] is :starting | :under_way | :done)
+
   @roaming[route] and @stages[route] is not :pending
 }
 
@@ -138,10 +152,20 @@ fn Snapshot.first_leak(self, area: Mountain) -> Leak? {
   none
 }
 
+// Each job is at the stage that the clock gives it, and no route is empty until its job is over.
+pub spec fn keeps_time(area: Mountain, closings: [Size?], tick: Int, now: Snapshot) -> Bool {
+  now.fits(area) and closings.size == area.routes.size and every index, route in area.routes {
+    is_on_time(now.stages[index], tick, closings[index], route.ticks)
+      and (now.is_occupied(index)
+        or (closings[index] is some(start) and start + route.ticks <= tick))
+  }
+}
+
 // Returns the snapshot for each tick from 0 to dusk, given when each route's closing job starts.
 pub fn until_dusk(area: Mountain, closings: [Size?]) -> List<Snapshot> {
   require closings.size == area.routes.size
   claim result.size == area.dusk + 1
+  claim every tick, now in result { keeps_time(area, closings, tick, now) }
   claim every now in result { overlooks_nobody(area, now) }
   claim loses_nobody(area, afternoon(area), result[0])
   claim every tick in 1..result.size { loses_nobody(area, result[tick - 1], result[tick]) }

@@ -44,13 +44,13 @@ working that out is only tested.
 - A place is called stranded only if it's marked as possibly holding a skier, and has no way home.
 - Wherever a skier could go next is marked too, including a cleared run that they can enter. A place
   is emptied only by a job that starts there, and a run or lift only by its own job.
+- Nothing else is marked: no mark could be left out without breaking one of those two rules.
 - No run or lift is shown empty until its job has lasted the route's whole length.
 - A plan never has two jobs for one route. Putting a job in or taking one out keeps all the others.
 
 That each mountain's known plan wins, and scores par, is checked when the program is built.
 
 ## What's only tested
-- That nowhere is marked that no skier could reach, against a model of a single skier's moves.
 - That patrollers do their jobs in order, ski all of each run and never ride a closed lift.
 - The score, the stars, undo, the keys and everything that's drawn.
 

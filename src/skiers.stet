@@ -96,12 +96,35 @@ pub spec fn loses_nobody(area: Mountain, before: Snapshot, now: Snapshot) -> Boo
     })
 }
 
+pub spec fn marks_no_more_than(now: Snapshot, other: Snapshot) -> Bool {
+  now.at_place.size == other.at_place.size
+    and now.roaming.size == other.roaming.size
+    and (every place in 0..now.at_place.size {
+      if now.at_place[place] { other.at_place[place] }
+    })
+    and (every route in 0..now.roaming.size {
+      if now.roaming[route] { other.roaming[route] }
+    })
+}
+
+// No mark could be left out without losing or overlooking a skier, so none is a false alarm.
+pub spec fn invents_nobody(area: Mountain, before: Snapshot, now: Snapshot) -> Bool {
+  every other: Snapshot {
+    if other.stages == now.stages
+        and overlooks_nobody(area, other)
+        and loses_nobody(area, before, other) {
+      marks_no_more_than(now, other)
+    }
+  }
+}
+
 // Returns the next tick's snapshot, in which the jobs have reached `stages`.
 pub fn Snapshot.next(self, area: Mountain, take stages: List<Stage>) -> Snapshot {
   require @fits(area), stages.size == area.routes.size
   claim result.stages == stages
   claim overlooks_nobody(area, result)
   claim loses_nobody(area, self, result)
+  claim invents_nobody(area, self, result)
 
   var now = Snapshot {
     at_place: List.filled_by(area.places.size, place => {
@@ -131,7 +154,16 @@ fn is_collected(area: Mountain, stages: [Stage], place: Size) -> Bool {
 fn Snapshot.spread(edit self, area: Mountain) {
   require @fits(area)
 
+  spec start = self
   while @first_leak(area) is some(leak) {
+    invariant @stages == start.stages and every other: Snapshot {
+      if other.stages == @stages
+          and overlooks_nobody(area, other)
+          and marks_no_more_than(start, other) {
+        marks_no_more_than(self, other)
+      }
+    }
+
     match leak {
       :onto(route) => @roaming[route] = true
       :into(place) => @at_place[place] = true
@@ -169,12 +201,15 @@ pub fn until_dusk(area: Mountain, closings: [Size?]) -> List<Snapshot> {
   claim every now in result { overlooks_nobody(area, now) }
   claim loses_nobody(area, afternoon(area), result[0])
   claim every tick in 1..result.size { loses_nobody(area, result[tick - 1], result[tick]) }
+  claim invents_nobody(area, afternoon(area), result[0])
+  claim every tick in 1..result.size { invents_nobody(area, result[tick - 1], result[tick]) }
 
   var snapshots = List<Snapshot>(), latest = afternoon(area)
   for now in 0..area.dusk + 1 {
     invariant snapshots.size == now and if now > 0 { latest == snapshots[now - 1] }
     invariant if now > 0 {
       loses_nobody(area, afternoon(area), snapshots[0])
+        and invents_nobody(area, afternoon(area), snapshots[0])
     } else {
       latest == afternoon(area)
     }

@@ -37,6 +37,7 @@ These hold for any mountain and any plan. They take as given when each job start
 working that out is only tested.
 - In a winning plan, every place that could hold a skier has a way home at every tick, no run could
   hold one once its shadow has fallen, and at dusk none could be outside the village.
+- A plan with no trouble wins. The trouble that's reported is real, and no earlier tick had any.
 - If a plan with jobs still to place is judged only to be unfinished, every patroller is home by
   dusk, and at no tick is a skier stranded or in a shadow, or a swept run filled again. Showing just
   that verdict as "No trouble so far" is only tested.

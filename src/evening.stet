@@ -2,7 +2,7 @@
 import ./mountain { Mountain, minutes_per_tick, village }
 import ./patrol { Schedule, Shift }
 import ./plan { Plan }
-import ./skiers { Snapshot }
+import ./skiers { Snapshot, keeps_time, overlooks_nobody }
 import ./way_home { gets_home, places_with_way_home }
 
 pub type Trouble =
@@ -50,8 +50,54 @@ spec fn is_home_by_dusk(area: Mountain, shift: Shift) -> Bool {
   shift.progress is :home and shift.end <= area.dusk
 }
 
+// Every route's job is over by dusk, and by the time that its shadow falls.
+spec fn closes_all_in_time(area: Mountain, closings: [Size?]) -> Bool {
+  closings.size == area.routes.size and every index, route in area.routes {
+    closings[index] is some(start)
+      and start + route.ticks <= area.dusk
+      and if route.shadow is some(falls) { start + route.ticks <= falls }
+  }
+}
+
 spec fn has_jobs_to_place(area: Mountain, jobs: Plan) -> Bool {
   any route in 0..area.routes.size { not jobs.jobs.any(job => job.route == route) }
+}
+
+// Nothing goes wrong during this tick, for a skier or for a patroller.
+spec fn all_is_well(area: Mountain, shifts: [Shift], tick: Int, now: Snapshot) -> Bool {
+  skiers_are_safe(area, tick, now)
+    and every shift in shifts { not (shift.progress is :stuck and shift.end == tick) }
+}
+
+// What each kind of trouble says about the tick at which it's reported.
+spec fn is_real(
+  area: Mountain,
+  shifts: [Shift],
+  tick: Int,
+  now: Snapshot,
+  trouble: Trouble,
+) -> Bool {
+  now.fits(area) and match trouble {
+    :stranded(place) =>
+      place < area.places.size and now.at_place[place] and not gets_home(area, now.stages, place)
+    :refilled(route) => route < area.routes.size and now.is_refilled(route)
+    :in_shadow(route) => route < area.routes.size
+      and now.is_occupied(route)
+      and area.routes[route].shadow is some(falls)
+      and falls <= tick
+    :stuck(lane) =>
+      lane < shifts.size and shifts[lane].progress is :stuck and shifts[lane].end == tick
+    :unfinished(route) => tick == area.dusk and route < area.routes.size and now.is_occupied(route)
+    :late(lane) =>
+      tick == area.dusk and lane < shifts.size and not is_home_by_dusk(area, shifts[lane])
+  }
+}
+
+spec fn has_no_trouble(area: Mountain, shifts: [Shift], snapshots: [Snapshot]) -> Bool {
+  snapshots.size == area.dusk + 1
+    and (every tick, now in snapshots { all_is_well(area, shifts, tick, now) })
+    and is_deserted(area, snapshots[area.dusk])
+    and every shift in shifts { is_home_by_dusk(area, shift) }
 }
 
 pub fn play_out(area: Mountain, jobs: Plan) -> Evening {
@@ -65,6 +111,7 @@ pub fn play_out(area: Mountain, jobs: Plan) -> Evening {
   }
 
   claim if result.verdict is :won(_) { is_deserted(area, result.snapshots[area.dusk]) }
+  claim if result.verdict is :won(_) { closes_all_in_time(area, result.schedule.closings) }
   claim if result.verdict is :won(_) {
     every shift in result.schedule.shifts { is_home_by_dusk(area, shift) }
   }
@@ -87,16 +134,46 @@ pub fn play_out(area: Mountain, jobs: Plan) -> Evening {
       and not gets_home(area, result.snapshots[tick].stages, place)
   }
 
+  claim (result.verdict is :won(_))
+    == has_no_trouble(area, result.schedule.shifts, result.snapshots)
+
+  // The trouble that's reported is real, and there was none before it.
+  claim if result.verdict is :lost(tick, trouble) {
+    tick <= area.dusk
+      and is_real(area, result.schedule.shifts, tick, result.snapshots[tick], trouble)
+      and every earlier in 0..tick {
+        all_is_well(area, result.schedule.shifts, earlier, result.snapshots[earlier])
+      }
+  }
+
+  // The player is told that the run fills again because skiers can still reach its top.
+  claim if result.verdict is :lost(tick, :refilled(route)) {
+    area.routes[route].kind is :open_run
+      and result.snapshots[tick].at_place[area.routes[route].from]
+  }
+
+  // Being out at dusk is told only if nothing else goes wrong then.
+  claim if result.verdict is :lost(_, :unfinished(_) | :late(_)) {
+    all_is_well(area, result.schedule.shifts, area.dusk, result.snapshots[area.dusk])
+  }
+
   schedule = patrol.schedule(area, jobs)
   snapshots = skiers.until_dusk(area, schedule.closings)
   verdict = judge(area, jobs, schedule, snapshots)
+  proof if verdict is :won(_) { a_win_is_in_time(area, schedule.closings, snapshots) }
   Evening { schedule, snapshots, verdict }
 }
 
 fn judge(area: Mountain, jobs: Plan, schedule: Schedule, snapshots: [Snapshot]) -> Verdict {
+  proved require snapshots.size == area.dusk + 1
+  proved require every now in snapshots { overlooks_nobody(area, now) }
+  claim (result is :won(_)) == has_no_trouble(area, schedule.shifts, snapshots)
+
   for tick, now in snapshots {
     // Getting this far means that no earlier tick had trouble.
-    invariant every earlier in 0..tick { skiers_are_safe(area, earlier, snapshots[earlier]) }
+    invariant every earlier in 0..tick {
+      all_is_well(area, schedule.shifts, earlier, snapshots[earlier])
+    }
 
     if trouble_at(area, schedule.shifts, tick, now) is some(trouble) { return :lost(tick, trouble) }
   }
@@ -110,7 +187,10 @@ fn judge(area: Mountain, jobs: Plan, schedule: Schedule, snapshots: [Snapshot]) 
 
 fn trouble_at(area: Mountain, shifts: [Shift], tick: Size, now: Snapshot) -> Trouble? {
   require now.fits(area)
-  claim if result is none { skiers_are_safe(area, tick, now) }
+  claim (result is none) == all_is_well(area, shifts, tick, now)
+  claim if result is some(trouble) {
+    is_real(area, shifts, tick, now, trouble) and trouble is not :unfinished(_) | :late(_)
+  }
 
   if stranded_places(area, now).find(true) is some(place) { return :stranded(place) }
   for route in 0..area.routes.size {
@@ -155,4 +235,18 @@ fn score(area: Mountain, closings: [Size?]) -> Int {
   }
 
   minutes
+}
+
+proof fn a_win_is_in_time(area: Mountain, closings: [Size?], snapshots: [Snapshot]) {
+  require snapshots.size == area.dusk + 1
+  require every tick, now in snapshots { keeps_time(area, closings, tick, now) }
+  require every tick, now in snapshots { shadows_are_empty(area, tick, now) }
+  require is_deserted(area, snapshots[area.dusk])
+  claim closes_all_in_time(area, closings)
+
+  prove every index, route in area.routes {
+    if route.shadow is some(falls) and falls <= area.dusk {
+      not snapshots[falls].is_occupied(index)
+    }
+  }
 }

@@ -118,13 +118,27 @@ pub spec fn invents_nobody(area: Mountain, before: Snapshot, now: Snapshot) -> B
   }
 }
 
+// A route that was empty, or whose job is just starting, can only be filled from its start.
+pub spec fn fills_from_the_top(area: Mountain, before: Snapshot, now: Snapshot) -> Bool {
+  before.fits(area) and now.fits(area) and every index, route in area.routes {
+    if now.roaming[index] and (not before.roaming[index] or now.stages[index] is :starting) {
+      now.at_place[route.from] and can_enter(route.kind, now.stages[index])
+    }
+  }
+}
+
+pub spec fn follows(area: Mountain, before: Snapshot, now: Snapshot) -> Bool {
+  loses_nobody(area, before, now)
+    and invents_nobody(area, before, now)
+    and fills_from_the_top(area, before, now)
+}
+
 // Returns the next tick's snapshot, in which the jobs have reached `stages`.
 pub fn Snapshot.next(self, area: Mountain, take stages: List<Stage>) -> Snapshot {
   require @fits(area), stages.size == area.routes.size
   claim result.stages == stages
   claim overlooks_nobody(area, result)
-  claim loses_nobody(area, self, result)
-  claim invents_nobody(area, self, result)
+  claim follows(area, self, result)
 
   var now = Snapshot {
     at_place: List.filled_by(area.places.size, place => {
@@ -199,17 +213,14 @@ pub fn until_dusk(area: Mountain, closings: [Size?]) -> List<Snapshot> {
   claim result.size == area.dusk + 1
   claim every tick, now in result { keeps_time(area, closings, tick, now) }
   claim every now in result { overlooks_nobody(area, now) }
-  claim loses_nobody(area, afternoon(area), result[0])
-  claim every tick in 1..result.size { loses_nobody(area, result[tick - 1], result[tick]) }
-  claim invents_nobody(area, afternoon(area), result[0])
-  claim every tick in 1..result.size { invents_nobody(area, result[tick - 1], result[tick]) }
+  claim follows(area, afternoon(area), result[0])
+  claim every tick in 1..result.size { follows(area, result[tick - 1], result[tick]) }
 
   var snapshots = List<Snapshot>(), latest = afternoon(area)
   for now in 0..area.dusk + 1 {
     invariant snapshots.size == now and if now > 0 { latest == snapshots[now - 1] }
     invariant if now > 0 {
-      loses_nobody(area, afternoon(area), snapshots[0])
-        and invents_nobody(area, afternoon(area), snapshots[0])
+      follows(area, afternoon(area), snapshots[0])
     } else {
       latest == afternoon(area)
     }

@@ -22,8 +22,19 @@ pub type Desk {
   // The screen copies the whole game at each key, so the steps to undo are shared.
   past: List<Frozen<Draft>> = [],
 }
+  // A plan that loses scores nothing, and a worse win doesn't lower the best score.
+  claim every method {
+    @best == old @best
+      or (play_out(@stage.area, @plan).verdict is :won(score)
+        and @best == score
+        and not ((old @best) is some(before) and before >= score))
+  }
 
-pub fn Desk.new(stage: Puzzle) -> Desk { Desk { stage: Frozen.of(stage) } }
+pub fn Desk.new(stage: Puzzle) -> Desk {
+  claim result.best is none
+
+  Desk { stage: Frozen.of(stage) }
+}
 
 // Returns a desk on which to look through the known plan.
 pub fn Desk.with_known_plan(stage: Puzzle) -> Desk {
@@ -97,6 +108,11 @@ fn Desk.put(edit self, job: Job, position: Size) {
 
 // Every edit ends here. One that leaves the lanes as they were isn't a step to undo.
 fn Desk.adopt(edit self, take changed: Plan, cursor: Cursor) {
+  claim @best == match play_out(@stage.area, @plan).verdict {
+    :won(score) => max(score, (old @best) else score)
+    :lost(_, _) => old @best
+  }
+
   for lane in 0..@stage.area.patrollers.size {
     if changed.lane(lane) != @plan.lane(lane) {
       @past.push(Frozen.of(Draft { plan: @plan, cursor: @cursor }))

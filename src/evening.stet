@@ -59,6 +59,14 @@ spec fn closes_all_in_time(area: Mountain, closings: [Size?]) -> Bool {
   }
 }
 
+// The minutes for which the runs among the first `count` routes are open. A tick is five minutes.
+spec fn minutes_open(area: Mountain, closings: [Size?], count: Int) -> Int {
+  range_list(0, count).sum(route => {
+    is_run = area.routes.get(route)?.kind is some(:open_run | :gated_run)
+    if is_run and closings.get(route) is some(some(start)) { 5 * start } else { 0 }
+  })
+}
+
 spec fn has_jobs_to_place(area: Mountain, jobs: Plan) -> Bool {
   any route in 0..area.routes.size { not jobs.jobs.any(job => job.route == route) }
 }
@@ -136,6 +144,10 @@ pub fn play_out(area: Mountain, jobs: Plan) -> Evening {
 
   claim (result.verdict is :won(_))
     == has_no_trouble(area, result.schedule.shifts, result.snapshots)
+
+  claim if result.verdict is :won(points) {
+    points == minutes_open(area, result.schedule.closings, area.routes.size)
+  }
 
   // The trouble that's reported is real, and there was none before it.
   claim if result.verdict is :lost(tick, trouble) {
@@ -228,8 +240,12 @@ pub fn stranded_places(area: Mountain, now: Snapshot) -> List<Bool> {
 
 // Each run scores a point for every minute until its sweep begins.
 fn score(area: Mountain, closings: [Size?]) -> Int {
+  claim result == minutes_open(area, closings, area.routes.size)
+
   var minutes = 0
   for index, route in area.routes {
+    invariant minutes == minutes_open(area, closings, index)
+
     start = closings[index] else panic("a winning plan closes every route")
     if route.kind.is_run { minutes += start * minutes_per_tick }
   }
@@ -247,6 +263,25 @@ proof fn a_win_is_in_time(area: Mountain, closings: [Size?], snapshots: [Snapsho
   prove every index, route in area.routes {
     if route.shadow is some(falls) and falls <= area.dusk {
       not snapshots[falls].is_occupied(index)
+    }
+  }
+}
+
+spec fn sweeps_no_run_sooner(area: Mountain, closings: [Size?], than: [Size?]) -> Bool {
+  every index, route in area.routes {
+    if route.kind.is_run and than.get(index) is some(some(earlier)) {
+      closings.get(index) is some(some(start)) and start >= earlier
+    }
+  }
+}
+
+// Of two wins, one that sweeps no run sooner never scores less, whatever it does with the lifts.
+pub proof fn keeping_runs_open_never_scores_less(area: Mountain, hasty: Plan, patient: Plan) {
+  claim if play_out(area, hasty) returns first and play_out(area, patient) returns second {
+    if first.verdict is :won(low)
+        and second.verdict is :won(high)
+        and sweeps_no_run_sooner(area, second.schedule.closings, first.schedule.closings) {
+      low <= high
     }
   }
 }

@@ -23,5 +23,11 @@ pub fn Puzzle.new(take area: Mountain, lesson: Str, lanes: [Str]) -> Puzzle {
 
 // Any win earns a star, nine tenths of par earns two, and par earns three.
 pub fn Puzzle.stars(self, score: Int) -> Size {
+  claim 1 <= result <= max_stars and (result == max_stars) == (score >= @par)
+
   if score >= @par { 3 } else if score * 10 >= @par * 9 { 2 } else { 1 }
+}
+
+pub proof fn more_points_never_earn_fewer_stars(stage: Puzzle, low: Size, high: Size) {
+  claim if low <= high { stage.stars(low) <= stage.stars(high) }
 }

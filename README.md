@@ -49,12 +49,14 @@ working that out is only tested.
 - No run or lift is shown empty until its job has lasted the route's whole length.
 - A win scores the minutes before each run's sweep, so one that sweeps no run sooner never scores
   less, or earns fewer stars. The best score only ever rises, to the score of a plan that wins.
+- Patrollers go without a jump from their posts, take each route from end to end, and never ride a
+  lift after its last chair.
 - A plan never has two jobs for one route. Putting a job in or taking one out keeps all the others.
 
 That each mountain's known plan wins, and scores par, is checked when the program is built.
 
 ## What's only tested
-- That patrollers do their jobs in order, ski all of each run and never ride a closed lift.
+- That patrollers do their jobs in order.
 - The second star, undo, the keys and everything that's drawn.
 
 Par is the best score that a search found, so it may be possible to beat it.

@@ -109,6 +109,7 @@ spec fn has_no_trouble(area: Mountain, shifts: [Shift], snapshots: [Snapshot]) -
 }
 
 pub fn play_out(area: Mountain, jobs: Plan) -> Evening {
+  claim patrol.is_possible(area, result.schedule)
   claim result.snapshots == skiers.until_dusk(area, result.schedule.closings)
   claim if result.verdict is :won(_) {
     every now in result.snapshots { everyone_has_a_way_home(area, now) }

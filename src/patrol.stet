@@ -1,5 +1,7 @@
 // Works out where a plan takes each patroller, and so when each route is closed. Skiers never hold
 // a patroller up, so they aren't here.
+part patrol_rules
+
 import ./mountain { Mountain, village }
 import ./plan { Job, Plan }
 
@@ -24,6 +26,8 @@ pub data Shift {
 pub data Schedule { shifts: List<Shift>, closings: List<Size?> }
 
 pub fn schedule(area: Mountain, jobs: Plan) -> Schedule {
+  claim is_possible(area, result)
+
   var shifts = List.filled_by(area.patrollers.size, lane => Shift {
     place: area.patrollers[lane].post,
     jobs_left: jobs.lane(lane),
@@ -32,7 +36,16 @@ pub fn schedule(area: Mountain, jobs: Plan) -> Schedule {
   var closings = List<Size?>.filled(area.routes.size, none)
 
   // The patroller who is furthest behind always moves next, so every earlier closing is known.
-  while furthest_behind(shifts) is some(lane) { shifts[lane].advance(area, edit closings) }
+  spec var clock = 0
+  while furthest_behind(shifts) is some(lane) {
+    invariant shifts.size == area.patrollers.size and closings.size == area.routes.size
+    invariant every other, shift in shifts { is_unbroken(area, area.patrollers[other].post, shift) }
+    invariant every shift in shifts { travels_by_working_routes(area, closings, shift) }
+    invariant every shift in shifts { is_up_to(shift, clock) }
+
+    spec clock = shifts[lane].end
+    shifts[lane].advance(area, edit closings)
+  }
 
   Schedule { shifts, closings }
 }
@@ -42,13 +55,42 @@ pub fn Shift.leg_at(self, tick: Size) -> Leg? {
   @legs.first_where(leg => leg.start <= tick < leg.end)
 }
 
+// The patroller has set out on no travel after `clock`, and has nothing left to do before it.
+spec fn is_up_to(shift: Shift, clock: Int) -> Bool {
+  (shift.progress is not :working or clock <= shift.end) and every leg in shift.legs {
+    if leg.activity is :travel { leg.start <= clock }
+  }
+}
+
 fn furthest_behind(shifts: [Shift]) -> Size? {
+  claim (result is none) == every shift in shifts { shift.progress is not :working }
+  claim if result is some(lane) {
+    lane < shifts.size and shifts[lane].progress is :working and every shift in shifts {
+      if shift.progress is :working { shifts[lane].end <= shift.end }
+    }
+  }
+
   lane = try shifts.find_min_by(shift => (shift.progress is not :working, shift.end))
   if shifts[lane].progress is :working { lane } else { none }
 }
 
 // Does the next job if it starts here. Otherwise goes one route toward it, or toward home.
 fn Shift.advance(edit self, area: Mountain, edit closings: List<Size?>) {
+  proved require closings.size == area.routes.size
+  claim every post: Size {
+    if is_unbroken(area, post, old self) { is_unbroken(area, post, self) }
+  }
+
+  claim if is_up_to(old self, old @end) { is_up_to(self, old @end) }
+  claim if travels_by_working_routes(area, old closings, old self)
+      and is_up_to(old self, old @end) {
+    travels_by_working_routes(area, closings, self)
+  }
+
+  claim closings.size == (old closings).size and every route, closing in closings {
+    closing == (old closings)[route] or (closing is some(start) and start >= old @end)
+  }
+
   next = @jobs_left.first()
   goal = if next is some(job) { area.routes[job.route].from } else { village }
   if @place != goal {
@@ -88,6 +130,10 @@ fn usable_routes(area: Mountain, closings: [Size?], now: Size) -> List<Bool> {
 
 // Returns the first route of the quickest way. A tie goes to the route that's listed first.
 fn first_route(area: Mountain, is_usable: [Bool], from: Size, goal: Size) -> Size? {
+  claim if result is some(route) {
+    route < area.routes.size and is_usable[route] and area.routes[route].from == from
+  }
+
   ticks_left = ticks_to(area, is_usable, goal)
   quickest = try ticks_left[from]
   for index, route in area.routes {

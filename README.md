@@ -33,8 +33,7 @@ stars, press `X` to start again and type `1++ba`, which keeps both runs open ten
 | `n`, `?`, `q` | Next mountain, help, back or quit |
 
 ## What's proved
-These hold for any mountain and any plan. They take as given when each job starts and ends, and
-working that out is only tested.
+These hold for any mountain and any plan.
 - In a winning plan, every place that could hold a skier has a way home at every tick, no run could
   hold one once its shadow has fallen, and at dusk none could be outside the village.
 - A plan with no trouble wins. The trouble that's reported is real, and no earlier tick had any.
@@ -51,12 +50,14 @@ working that out is only tested.
   less, or earns fewer stars. The best score only ever rises, to the score of a plan that wins.
 - Patrollers go without a jump from their posts, take each route from end to end, and never ride a
   lift after its last chair.
+- Each patroller does their lane's jobs in order, each after its delay, until they're home or stuck.
+  The closing times that are judged are just the times at which those jobs start.
 - A plan never has two jobs for one route. Putting a job in or taking one out keeps all the others.
 
 That each mountain's known plan wins, and scores par, is checked when the program is built.
 
 ## What's only tested
-- That patrollers do their jobs in order.
+- That patrollers take the quickest way, and are stuck only if there's none.
 - The second star, undo, the keys and everything that's drawn.
 
 Par is the best score that a search found, so it may be possible to beat it.

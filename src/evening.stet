@@ -109,7 +109,7 @@ spec fn has_no_trouble(area: Mountain, shifts: [Shift], snapshots: [Snapshot]) -
 }
 
 pub fn play_out(area: Mountain, jobs: Plan) -> Evening {
-  claim patrol.is_possible(area, result.schedule)
+  claim patrol.is_possible(area, result.schedule) and patrol.follows_plan(jobs, result.schedule)
   claim result.snapshots == skiers.until_dusk(area, result.schedule.closings)
   claim if result.verdict is :won(_) {
     every now in result.snapshots { everyone_has_a_way_home(area, now) }
@@ -120,6 +120,7 @@ pub fn play_out(area: Mountain, jobs: Plan) -> Evening {
   }
 
   claim if result.verdict is :won(_) { is_deserted(area, result.snapshots[area.dusk]) }
+  claim if result.verdict is :won(_) { not has_jobs_to_place(area, jobs) }
   claim if result.verdict is :won(_) { closes_all_in_time(area, result.schedule.closings) }
   claim if result.verdict is :won(_) {
     every shift in result.schedule.shifts { is_home_by_dusk(area, shift) }
@@ -181,6 +182,10 @@ fn judge(area: Mountain, jobs: Plan, schedule: Schedule, snapshots: [Snapshot]) 
   proved require snapshots.size == area.dusk + 1
   proved require every now in snapshots { overlooks_nobody(area, now) }
   claim (result is :won(_)) == has_no_trouble(area, schedule.shifts, snapshots)
+  claim if result is :lost(_, :unfinished(_)) and has_jobs_to_place(area, jobs) {
+    (every shift in schedule.shifts { is_home_by_dusk(area, shift) })
+      and every tick, now in snapshots { skiers_are_safe(area, tick, now) }
+  }
 
   for tick, now in snapshots {
     // Getting this far means that no earlier tick had trouble.
@@ -216,6 +221,10 @@ fn trouble_at(area: Mountain, shifts: [Shift], tick: Size, now: Snapshot) -> Tro
 
 // Places need no check here, since one that had a skier and a way home would fill a route.
 fn trouble_at_dusk(area: Mountain, jobs: Plan, shifts: [Shift], now: Snapshot) -> Trouble? {
+  claim if result is some(:unfinished(_)) and has_jobs_to_place(area, jobs) {
+    every shift in shifts { is_home_by_dusk(area, shift) }
+  }
+
   late = shifts.find_where(shift => shift.progress is not :home or shift.end > area.dusk)
 
   // A route with no job yet is bound to be unfinished, which mustn't hide a late patroller.

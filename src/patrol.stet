@@ -3,7 +3,7 @@
 part patrol_rules
 
 import ./mountain { Mountain, village }
-import ./plan { Job, Plan }
+import ./plan { Job, Plan, has_no_route_twice }
 
 // A patroller who travels by a route leaves it as it is. Waiting is for the job on that route.
 pub type Activity = travel | wait | close
@@ -27,6 +27,8 @@ pub data Schedule { shifts: List<Shift>, closings: List<Size?> }
 
 pub fn schedule(area: Mountain, jobs: Plan) -> Schedule {
   claim is_possible(area, result)
+  claim follows_plan(jobs, result)
+  claim closes_only_planned_routes(jobs, result.closings)
 
   var shifts = List.filled_by(area.patrollers.size, lane => Shift {
     place: area.patrollers[lane].post,
@@ -42,9 +44,28 @@ pub fn schedule(area: Mountain, jobs: Plan) -> Schedule {
     invariant every other, shift in shifts { is_unbroken(area, area.patrollers[other].post, shift) }
     invariant every shift in shifts { travels_by_working_routes(area, closings, shift) }
     invariant every shift in shifts { is_up_to(shift, clock) }
+    invariant every other, shift in shifts {
+      works_through(shift, jobs.jobs.filter(job => job.lane == other))
+    }
+
+    invariant every other, shift in shifts { has_only_fresh_jobs(jobs, other, shift, closings) }
+    invariant every shift in shifts { jobs_are_recorded(shift, closings) }
+    invariant closings_are_made(shifts, closings) and closes_only_planned_routes(jobs, closings)
 
     spec clock = shifts[lane].end
+    spec (left, known) = (shifts[lane].jobs_left, closings)
     shifts[lane].advance(area, edit closings)
+
+    // Only this lane's next job can have been done, and no other job is for its route.
+    prove every job in jobs.jobs {
+      closings.get(job.route) == known.get(job.route)
+        or (left.first() == job and shifts[lane].jobs_left == left[1..])
+    }
+
+    prove has_only_fresh_jobs(jobs, lane, shifts[lane], closings)
+
+    // So a closing time never changes once it's set.
+    prove keeps_closings(known, closings)
   }
 
   Schedule { shifts, closings }
@@ -62,6 +83,18 @@ spec fn is_up_to(shift: Shift, clock: Int) -> Bool {
   }
 }
 
+// The jobs that are left are this lane's, and none of their routes has been closed.
+spec fn has_only_fresh_jobs(jobs: Plan, lane: Int, shift: Shift, closings: [Size?]) -> Bool {
+  has_no_route_twice(shift.jobs_left) and every job in shift.jobs_left {
+    jobs.jobs.has(job) and job.lane == lane and closings.get(job.route) is not some(some(_))
+  }
+}
+
+spec fn keeps_closings(before: [Size?], after: [Size?]) -> Bool {
+  before.size == after.size
+    and every route, closing in before { closing is none or after[route] == closing }
+}
+
 fn furthest_behind(shifts: [Shift]) -> Size? {
   claim (result is none) == every shift in shifts { shift.progress is not :working }
   claim if result is some(lane) {
@@ -76,9 +109,17 @@ fn furthest_behind(shifts: [Shift]) -> Size? {
 
 // Does the next job if it starts here. Otherwise goes one route toward it, or toward home.
 fn Shift.advance(edit self, area: Mountain, edit closings: List<Size?>) {
-  proved require closings.size == area.routes.size
+  proved require closings.size == area.routes.size, @progress is :working
+  claim every jobs: List<Job> {
+    if works_through(old self, jobs) { works_through(self, jobs) }
+  }
+
   claim every post: Size {
     if is_unbroken(area, post, old self) { is_unbroken(area, post, self) }
+  }
+
+  claim if jobs_are_recorded(old self, old closings) and keeps_closings(old closings, closings) {
+    jobs_are_recorded(self, closings)
   }
 
   claim if is_up_to(old self, old @end) { is_up_to(self, old @end) }

@@ -38,10 +38,72 @@ spec fn travels_by_working_routes(area: Mountain, closings: [Size?], shift: Shif
 }
 
 pub spec fn is_possible(area: Mountain, done: Schedule) -> Bool {
+  opaque
   done.shifts.size == area.patrollers.size
     and done.closings.size == area.routes.size
     and every lane, shift in done.shifts {
       is_unbroken(area, area.patrollers[lane].post, shift)
         and travels_by_working_routes(area, done.closings, shift)
     }
+}
+
+// These legs do just these jobs, in order. Apart from travel, they have only each job's delay and
+// then the job itself.
+spec fn carries_out(legs: [Leg], jobs: [Job]) -> Bool {
+  leg = legs.last() else return jobs.is_empty()
+  earlier = legs[..legs.size - 1]
+  if leg.activity is :travel { return carries_out(earlier, jobs) }
+  job = jobs.last() else return false
+  if leg.activity is :wait or leg.route != job.route { return false }
+  if job.wait == 0 { return carries_out(earlier, jobs[..jobs.size - 1]) }
+  delay = earlier.last() else return false
+  delay.activity is :wait
+    and delay.route == job.route
+    and delay.end == delay.start + job.wait
+    and carries_out(earlier[..earlier.size - 1], jobs[..jobs.size - 1])
+}
+
+// The patroller has done all of `jobs` that aren't left, and is home only in the village with none.
+spec fn works_through(shift: Shift, jobs: [Job]) -> Bool {
+  done = jobs.size - shift.jobs_left.size
+  done >= 0
+    and carries_out(shift.legs, jobs[..done])
+    and shift.jobs_left == jobs[done..]
+    and if shift.progress is :home { shift.place == village and shift.jobs_left.is_empty() }
+}
+
+spec fn closes(shift: Shift, route: Int, tick: Int) -> Bool {
+  any leg in shift.legs {
+    leg.activity is :close and leg.route == route and leg.start == tick
+  }
+}
+
+spec fn jobs_are_recorded(shift: Shift, closings: [Size?]) -> Bool {
+  every leg in shift.legs {
+    if leg.activity is :close {
+      closings.get(leg.route) is some(some(start)) and start == leg.start
+    }
+  }
+}
+
+// A route has a closing time only if a patroller sets out to close it then.
+spec fn closings_are_made(shifts: [Shift], closings: [Size?]) -> Bool {
+  every route, closing in closings {
+    if closing is some(start) {
+      any shift in shifts { closes(shift, route, start) }
+    }
+  }
+}
+
+pub spec fn follows_plan(jobs: Plan, done: Schedule) -> Bool {
+  opaque
+  closings_are_made(done.shifts, done.closings) and every lane, shift in done.shifts {
+    shift.progress is :home | :stuck
+      and works_through(shift, jobs.jobs.filter(job => job.lane == lane))
+      and jobs_are_recorded(shift, done.closings)
+  }
+}
+
+pub spec fn closes_only_planned_routes(jobs: Plan, closings: [Size?]) -> Bool {
+  every route, closing in closings { closing is none or jobs.jobs.any(job => job.route == route) }
 }

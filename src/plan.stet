@@ -14,7 +14,17 @@ pub type Plan { pub readonly jobs: List<Job> = [] }
 
 pub fn Plan.new() -> Plan { Plan {} }
 
-pub fn Plan.lane(self, lane: Size) -> List<Job> { @jobs.filter(job => job.lane == lane) }
+pub spec fn has_no_route_twice(jobs: [Job]) -> Bool {
+  every i in 0..jobs.size {
+    every j in 0..i { jobs[i].route != jobs[j].route }
+  }
+}
+
+pub fn Plan.lane(self, lane: Size) -> List<Job> {
+  claim has_no_route_twice(result)
+
+  @jobs.filter(job => job.lane == lane)
+}
 
 pub fn Plan.job_for(self, route: Size) -> Job? { @jobs.first_where(job => job.route == route) }
 

@@ -52,12 +52,13 @@ These hold for any mountain and any plan.
   lift after its last chair.
 - Each patroller does their lane's jobs in order, each after its delay, until they're home or stuck.
   The closing times that are judged are just the times at which those jobs start.
+- A patroller is stuck only if every way on needs a lift whose last chair has left.
 - A plan never has two jobs for one route. Putting a job in or taking one out keeps all the others.
 
 That each mountain's known plan wins, and scores par, is checked when the program is built.
 
 ## What's only tested
-- That patrollers take the quickest way, and are stuck only if there's none.
+- That patrollers take the quickest way.
 - The second star, undo, the keys and everything that's drawn.
 
 Par is the best score that a search found, so it may be possible to beat it.

@@ -166,6 +166,10 @@ pub fn play_out(area: Mountain, jobs: Plan) -> Evening {
       and result.snapshots[tick].at_place[area.routes[route].from]
   }
 
+  claim if result.verdict is :lost(_, :stuck(lane)) {
+    patrol.is_cut_off(area, result.schedule.closings, result.schedule.shifts[lane])
+  }
+
   // Being out at dusk is told only if nothing else goes wrong then.
   claim if result.verdict is :lost(_, :unfinished(_) | :late(_)) {
     all_is_well(area, result.schedule.shifts, area.dusk, result.snapshots[area.dusk])

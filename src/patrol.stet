@@ -29,6 +29,9 @@ pub fn schedule(area: Mountain, jobs: Plan) -> Schedule {
   claim is_possible(area, result)
   claim follows_plan(jobs, result)
   claim closes_only_planned_routes(jobs, result.closings)
+  claim every shift in result.shifts {
+    if shift.progress is :stuck { is_cut_off(area, result.closings, shift) }
+  }
 
   var shifts = List.filled_by(area.patrollers.size, lane => Shift {
     place: area.patrollers[lane].post,
@@ -51,6 +54,9 @@ pub fn schedule(area: Mountain, jobs: Plan) -> Schedule {
     invariant every other, shift in shifts { has_only_fresh_jobs(jobs, other, shift, closings) }
     invariant every shift in shifts { jobs_are_recorded(shift, closings) }
     invariant closings_are_made(shifts, closings) and closes_only_planned_routes(jobs, closings)
+    invariant every shift in shifts {
+      if shift.progress is :stuck { is_cut_off(area, closings, shift) }
+    }
 
     spec clock = shifts[lane].end
     spec (left, known) = (shifts[lane].jobs_left, closings)
@@ -122,6 +128,7 @@ fn Shift.advance(edit self, area: Mountain, edit closings: List<Size?>) {
     jobs_are_recorded(self, closings)
   }
 
+  claim if @progress is :stuck { is_cut_off(area, closings, self) }
   claim if is_up_to(old self, old @end) { is_up_to(self, old @end) }
   claim if travels_by_working_routes(area, old closings, old self)
       and is_up_to(old self, old @end) {
@@ -129,7 +136,11 @@ fn Shift.advance(edit self, area: Mountain, edit closings: List<Size?>) {
   }
 
   claim closings.size == (old closings).size and every route, closing in closings {
-    closing == (old closings)[route] or (closing is some(start) and start >= old @end)
+    closing == (old closings)[route]
+      or (closing is some(start)
+        and start >= old @end
+        and (old @jobs_left).first()?.route == route
+        and @jobs_left == (old @jobs_left)[1..])
   }
 
   next = @jobs_left.first()
@@ -164,6 +175,9 @@ fn Shift.follow(edit self, area: Mountain, activity: Activity, route: Size) {
 
 // Patrollers can pass any gate, and can ride a lift up to and including its last chair.
 fn usable_routes(area: Mountain, closings: [Size?], now: Size) -> List<Bool> {
+  claim result.size == area.routes.size
+  claim every route in 0..result.size { result[route] == can_take(area, closings, route, now) }
+
   List.filled_by(area.routes.size, route => {
     area.routes[route].kind.is_run or not (closings[route] is some(closed) and closed < now)
   })
@@ -171,11 +185,28 @@ fn usable_routes(area: Mountain, closings: [Size?], now: Size) -> List<Bool> {
 
 // Returns the first route of the quickest way. A tie goes to the route that's listed first.
 fn first_route(area: Mountain, is_usable: [Bool], from: Size, goal: Size) -> Size? {
+  require is_usable.size == area.routes.size
   claim if result is some(route) {
     route < area.routes.size and is_usable[route] and area.routes[route].from == from
   }
 
+  claim if result is none {
+    every way: List<Size> {
+      if leads(area, way, from, goal) {
+        any route in way { is_usable.get(route) != true }
+      }
+    }
+  }
+
   ticks_left = ticks_to(area, is_usable, goal)
+  prove every way: List<Size> {
+    if leads(area, way, from, goal) and every route in way { is_usable.get(route) != false } {
+      ticks_left[from] is not none
+    }
+  } by {
+    no_way_is_missed(area, is_usable, ticks_left, way, from, goal)
+  }
+
   quickest = try ticks_left[from]
   for index, route in area.routes {
     if is_usable[index] and route.from == from and ticks_left[route.to] == quickest - route.ticks {
@@ -186,17 +217,52 @@ fn first_route(area: Mountain, is_usable: [Bool], from: Size, goal: Size) -> Siz
   panic("a place that has a way to the goal has a first route")
 }
 
-// Returns how long each place is from the goal, by the Bellman-Ford method.
-fn ticks_to(area: Mountain, is_usable: [Bool], goal: Size) -> List<Int?> {
-  var best = List<Int?>.filled(area.places.size, none)
-  best[goal] = 0
-  for _ in 1..area.places.size {
-    for index, route in area.routes {
-      if not is_usable[index] { continue }
-      ticks = route.ticks + (best[route.to] else continue)
-      if not (best[route.from] is some(known) and known <= ticks) { best[route.from] = ticks }
+// A place has a time if a usable route leads from it to a place that has one.
+spec fn is_settled(area: Mountain, is_usable: [Bool], best: [Int?], routes: Int) -> Bool {
+  best.size == area.places.size and every index, route in area.routes {
+    if index < routes and is_usable.get(index) != false and best[route.to] is not none {
+      best[route.from] is not none
     }
   }
+}
 
-  best
+// Returns how long each place is from the goal, by the Bellman-Ford method.
+fn ticks_to(area: Mountain, is_usable: [Bool], goal: Size) -> List<Int?> {
+  claim is_settled(area, is_usable, result, area.routes.size) and result[goal] is not none
+
+  var best = List<Int?>.filled(area.places.size, none)
+  best[goal] = 0
+  loop {
+    var has_improved = false
+    for index, route in area.routes {
+      invariant has_improved or is_settled(area, is_usable, best, index)
+
+      if not is_usable[index] { continue }
+      ticks = route.ticks + (best[route.to] else continue)
+      if best[route.from] is some(known) and known <= ticks { continue }
+      best[route.from] = ticks
+      has_improved = true
+    }
+
+    if not has_improved { return best }
+  }
+}
+
+proof fn no_way_is_missed(
+  area: Mountain,
+  is_usable: [Bool],
+  best: [Int?],
+  way: [Size],
+  from: Size,
+  goal: Size,
+) {
+  require is_settled(area, is_usable, best, area.routes.size),
+    goal < best.size,
+    best[goal] is not none
+  require leads(area, way, from, goal), every route in way { is_usable.get(route) != false }
+  claim from < best.size and best[from] is not none
+
+  if way.first() is some(first) {
+    no_way_is_missed(area, is_usable, best, way[1..], area.routes[first].to, goal)
+  }
 }

@@ -107,3 +107,26 @@ pub spec fn follows_plan(jobs: Plan, done: Schedule) -> Bool {
 pub spec fn closes_only_planned_routes(jobs: Plan, closings: [Size?]) -> Bool {
   every route, closing in closings { closing is none or jobs.jobs.any(job => job.route == route) }
 }
+
+// Taking these routes one after another goes from `from` to `goal`.
+spec fn leads(area: Mountain, way: [Size], from: Int, goal: Int) -> Bool {
+  first = way.first() else return from == goal
+  route = area.routes.get(first) else return false
+  route.from == from and leads(area, way[1..], route.to, goal)
+}
+
+// The start of the patroller's next job, or home if they have none left.
+spec fn next_goal(area: Mountain, shift: Shift) -> Size? {
+  job = shift.jobs_left.first() else return village
+  area.routes.get(job.route)?.from
+}
+
+// Every way on from where the patroller is needs a lift whose last chair has left.
+pub spec fn is_cut_off(area: Mountain, closings: [Size?], shift: Shift) -> Bool {
+  goal = next_goal(area, shift) else return false
+  every way: List<Size> {
+    if leads(area, way, shift.place, goal) {
+      any route in way { not can_take(area, closings, route, shift.end) }
+    }
+  }
+}

@@ -53,7 +53,8 @@ These hold for any mountain and any plan.
 - Each patroller does their lane's jobs in order, each after its delay, until they're home or stuck.
   The closing times that are judged are just the times at which those jobs start.
 - A patroller is stuck only if every way on needs a lift whose last chair has left.
-- A plan never has two jobs for one route. Putting a job in or taking one out keeps all the others.
+- A plan never has two jobs for one route. Placing, moving, delaying or removing a job keeps all
+  the others, and only removing, clearing or undoing can lose one.
 
 That each mountain's known plan wins, and scores par, is checked when the program is built.
 

@@ -30,6 +30,20 @@ pub type Desk {
         and not ((old @best) is some(before) and before >= score))
   }
 
+  // A job is only lost when the player asks for that. `adopt` takes the plan that it's given.
+  claim every method except [remove, clear, undo, adopt] { keeps_every_job(old @plan, @plan) }
+
+spec fn keeps_every_job(before: Plan, after: Plan) -> Bool {
+  every job in before.jobs { after.jobs.any(kept => kept.route == job.route) }
+}
+
+// The jobs for all other routes are still there, with the same lanes and delays, and none is new.
+spec fn changes_only(route: Size, before: Plan, after: Plan) -> Bool {
+  every job: Job {
+    if job.route != route { after.jobs.has(job) == before.jobs.has(job) }
+  }
+}
+
 pub fn Desk.new(stage: Puzzle) -> Desk {
   claim result.best is none
 
@@ -66,6 +80,12 @@ pub fn Desk.move_cursor(edit self, step: Int) {
 
 // Puts a route's job after the cursor. A job that's already in the plan moves, with its wait.
 pub fn Desk.place(edit self, route: Size) {
+  claim changes_only(route, old @plan, @plan)
+  claim @plan.jobs.any(job => job.route == route and job.lane == old @cursor.lane)
+  claim every job in old @plan.jobs {
+    if job.route == route { @plan.jobs.has(Job { ..job, lane: old @cursor.lane }) }
+  }
+
   position = @plan.lane(@cursor.lane)[..@cursor.passed].count(job => job.route != route)
   wait = if @plan.job_for(route) is some(job) { job.wait } else { 0 }
   @put(Job { route, lane: @cursor.lane, wait }, position)
@@ -73,6 +93,8 @@ pub fn Desk.place(edit self, route: Size) {
 
 // Moves the selected job earlier or later in its lane.
 pub fn Desk.reorder(edit self, step: Int) {
+  claim every job: Job { @plan.jobs.has(job) == (old @plan.jobs).has(job) }
+
   job = @selected() else return
   position = @cursor.passed - 1 + step
   if 0 <= position < @plan.lane(job.lane).size { @put(job, position) }
@@ -80,12 +102,22 @@ pub fn Desk.reorder(edit self, step: Int) {
 
 // A wait that lasted until dusk could never be part of a win, so they stop short of that.
 pub fn Desk.change_wait(edit self, step: Int) {
+  claim if (old self).selected() is some(job) {
+    changes_only(job.route, old @plan, @plan)
+  } else {
+    @plan == old @plan
+  }
+
   job = @selected() else return
   wait = job.wait + step
   if 0 <= wait < @stage.area.dusk { @put(Job { ..job, wait }, @cursor.passed - 1) }
 }
 
 pub fn Desk.remove(edit self) {
+  claim every job: Job {
+    @plan.jobs.has(job) == ((old @plan.jobs).has(job) and (old self).selected() != job)
+  }
+
   job = @selected() else return
   var changed = @plan
   changed.remove(job.route)
@@ -108,6 +140,7 @@ fn Desk.put(edit self, job: Job, position: Size) {
 
 // Every edit ends here. One that leaves the lanes as they were isn't a step to undo.
 fn Desk.adopt(edit self, take changed: Plan, cursor: Cursor) {
+  claim @plan == old changed
   claim @best == match play_out(@stage.area, @plan).verdict {
     :won(score) => max(score, (old @best) else score)
     :lost(_, _) => old @best

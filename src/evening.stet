@@ -67,7 +67,7 @@ spec fn minutes_open(area: Mountain, closings: [Size?], count: Int) -> Int {
   })
 }
 
-spec fn has_jobs_to_place(area: Mountain, jobs: Plan) -> Bool {
+pub spec fn has_jobs_to_place(area: Mountain, jobs: Plan) -> Bool {
   any route in 0..area.routes.size { not jobs.jobs.any(job => job.route == route) }
 }
 

@@ -1,6 +1,6 @@
 // Says in words how a plan turns out.
 import extra/tui { Run, Style }
-import ./evening { Evening, Trouble }
+import ./evening { Evening, Trouble, has_jobs_to_place }
 import ./mountain { Mountain, clock_time }
 import ./palette
 import ./patrol { Shift }
@@ -8,6 +8,10 @@ import ./plan { Plan }
 import ./puzzle { Puzzle, max_stars }
 
 pub fn verdict(stage: Puzzle, jobs: Plan, played: Evening) -> Run {
+  claim result.text.starts_with("Everyone is home!") == (played.verdict is :won(_))
+  claim result.text.starts_with("No trouble so far")
+    == (played.verdict is :lost(_, :unfinished(_)) and has_jobs_to_place(stage.area, jobs))
+
   missing = jobs.unplaced_routes(stage.area).map(route => "{stage.area.key(route)}")
   match played.verdict {
     :won(score) => Run {

@@ -134,31 +134,33 @@ fn could_have_a_skier(area: Mountain, played: Evening, tick: Size, route: Size) 
   tick < start + area.routes[route].ticks or played.snapshots[tick].roaming[route]
 }
 
-// Checks a sample against the model, and returns its mountain and its verdict.
-fn judged_sample(edit rng: random.Rng) -> (Mountain, Verdict) {
-  area = samples.any_mountain(edit rng)
-  jobs = samples.any_plan(edit rng, area)
+// Checks a plan's verdict against the model, and returns it.
+fn checked_verdict(area: Mountain, jobs: Plan) -> Verdict {
   played = play_out(area, jobs)
   match every_trouble(area, jobs, played).first() {
     some(first) => expect played.verdict == first
     none => expect played.verdict is :won(_)
   }
 
-  (area, played.verdict)
+  played.verdict
 }
 
 test "a plan is lost at its first trouble, and wins if it has none" (seed: u64) {
   var rng = random.new(seed)
-  _ = judged_sample(edit rng)
+  area = samples.any_mountain(edit rng)
+  _ = checked_verdict(area, samples.any_plan(edit rng, area))
+  for stage in resort.puzzles {
+    _ = checked_verdict(stage.area, samples.near_miss(edit rng, stage))
+  }
 }
 
 // A short run of the test above could miss the rare verdicts, and so could a change to the samples.
 test "the samples reach every verdict, and some win in spite of a shadow" {
   var rng = random.new(1), seen = Set<Text>()
   for _ in 0..4000 {
-    (area, outcome) = judged_sample(edit rng)
+    area = samples.any_mountain(edit rng)
     has_shadow = area.routes.any(route => route.is_in_shadow(area.dusk))
-    seen.add(match outcome {
+    seen.add(match checked_verdict(area, samples.any_plan(edit rng, area)) {
       :won(_) => if has_shadow { "won with a shadow" } else { "won" }
       :lost(_, :stranded(_)) => "stranded"
       :lost(_, :refilled(_)) => "refilled"

@@ -1,6 +1,9 @@
+import random
 import ./evening { play_out }
 import ./plan
 import ./resort
+import ./samples
+import ./way_home
 
 fn map(mountain: Size, lanes: [Str], tick: Size) -> Text {
   area = resort.puzzles[mountain - 1].area
@@ -37,5 +40,52 @@ test "at any size, all of the writing is on the map, and none covers any other" 
     for route in 0..area.routes.size { expect rest.count("{area.key(route)}") == 1 }
     for patroller in area.patrollers { expect rest.count(patroller.name.first_bytes(1)) == 1 }
     expect rest.count("●") + rest.count("○") + rest.count("⌂") == area.places.size
+  }
+}
+
+data Glyph { char: Char, style: Style }
+
+// Returns what's in each cell, by row and then by column.
+fn glyphs(frame: Frame) -> List<List<Glyph>> {
+  frame.runs().map(row => row.flat_map(run => {
+    run.text.char_list().map(char => Glyph { char, style: run.style })
+  }))
+}
+
+// Returns the color of a route's label, and the sign after its key. Names aren't bold.
+fn label(shown: [List<Glyph>], key: Char) -> (Color, Char) {
+  for row in shown {
+    if row.find_where(glyph => glyph.char == key and glyph.style.bold) is some(column) {
+      return (row[column].style.color, row[column + 1].char)
+    }
+  }
+
+  panic("route {key} has no label")
+}
+
+test "each place and route is shown as it is at that tick" (seed: u64) {
+  var rng = random.new(seed), frame = Frame.new((45, 14))
+  stage = resort.puzzles[rng.below(resort.puzzles.size)]
+  area = stage.area
+  played = play_out(area, samples.near_miss(edit rng, stage))
+  tick = rng.between(0, area.dusk)
+  draw(edit frame, area, played, tick)
+
+  (now, shown) = (played.snapshots[tick], glyphs(frame))
+  has_way_home = way_home.places_with_way_home(area, now.stages)
+  for index, place in area.places {
+    cell = Chart { columns: frame.columns, rows: frame.rows }.point(place).cell()
+    mark = shown[cell.row][cell.column].char
+    expect (mark == '⌂') == (index == village)
+    expect (mark == '○') == not now.at_place[index]
+    expect (mark == '!') == (now.at_place[index] and not has_way_home[index])
+  }
+
+  for index, route in area.routes {
+    (color, sign) = label(shown, area.key(index))
+    has_begun = played.schedule.closings[index] is some(start) and start <= tick
+    expect (color == palette.map_empty) == not now.is_occupied(index)
+    expect (color == palette.map_trouble) == (has_begun and now.roaming[index])
+    expect (sign == '×') == (has_begun and route.kind is not :open_run)
   }
 }

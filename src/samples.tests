@@ -1,7 +1,8 @@
-// Small mountains and plans for the tests, drawn from a seed.
+// Mountains and plans for the tests, drawn from a seed.
 import random
 import ./mountain { Kind, Mountain, Patroller, Place, Route }
 import ./plan { Job, Plan }
+import ./puzzle { Puzzle }
 
 // Lifts lead away from home and runs toward it, except for a few that could go anywhere. A run
 // may have a shadow, which falls at any tick from the first to the one after dusk.
@@ -38,6 +39,23 @@ pub fn any_plan(edit rng: random.Rng, area: Mountain) -> Plan {
     if rng.below(20) == 0 { continue }
     job = Job { route, lane: rng.below(area.patrollers.size), wait: rng.below(3) }
     jobs.put(job, rng.below(route + 1))
+  }
+
+  jobs
+}
+
+// Returns a known plan with a few jobs moved, delayed or removed. A plan that's drawn from nothing
+// is lost within a few ticks on the game's mountains, but these last all evening, and some win.
+pub fn near_miss(edit rng: random.Rng, stage: Puzzle) -> Plan {
+  var jobs = stage.known_plan
+  for _ in 0..rng.between(1, 3) {
+    job = stage.known_plan.jobs[rng.below(stage.known_plan.jobs.size)]
+    position = stage.known_plan.lane(job.lane).find(job) else panic("a job is in its lane")
+    match rng.below(4) {
+      0 => jobs.remove(job.route)
+      1 => jobs.put(Job { ..job, lane: rng.below(stage.area.patrollers.size) }, rng.below(6))
+      else => jobs.put(Job { ..job, wait: rng.below(job.wait + 3) }, position)
+    }
   }
 
   jobs

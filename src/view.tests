@@ -1,8 +1,9 @@
 // A Session runs the view with no terminal.
 import random
-import ./evening { play_out }
+import ./evening { Trouble, play_out }
 import ./mountain { Mountain, clock_time }
 import ./plan { Job, Plan }
+import ./samples
 
 const up = "\x1b[A"
 const down = "\x1b[B"
@@ -100,6 +101,17 @@ test "with every job placed, a skier who is still out comes before a patroller" 
   expect not ruler(screen(1, "1+++ba,")).contains("!")
 }
 
+// Makes a plan on an empty desk, and leaves no job selected, so that the lanes don't scroll.
+fn enter(edit work: Desk, jobs: Plan) {
+  for job in jobs.jobs {
+    work.change_lane(job.lane - work.cursor.lane)
+    work.place(job.route)
+    work.change_wait(job.wait)
+  }
+
+  work.move_cursor(-work.cursor.passed)
+}
+
 // Returns a plan with only some of the jobs placed, and nothing wrong before dusk.
 fn partial_plan(edit rng: random.Rng, area: Mountain) -> Plan {
   loop {
@@ -119,13 +131,7 @@ test "with jobs still to place, the line and the ruler say who isn't home at dus
   state.choose_next(rng.below(state.desks.size))
   state.screen = :planning
   edit work = state.desk()
-  for job in partial_plan(edit rng, work.stage.area).jobs {
-    work.change_lane(job.lane - work.cursor.lane)
-    work.place(job.route)
-    work.change_wait(job.wait)
-  }
-
-  work.move_cursor(-work.cursor.passed)  // With no job selected, the lanes don't scroll.
+  enter(edit work, partial_plan(edit rng, work.stage.area))
   (area, jobs, played) = (work.stage.area, work.plan.jobs, work.evening())
 
   shown = render(edit session, edit state)
@@ -141,6 +147,58 @@ test "with jobs still to place, the line and the ruler say who isn't home at dus
     expect shown.contains("\n No trouble so far. Still to place: ")
     expect not ruler(shown).contains("!") and not shown.contains("isn't home")
     expect jobs.all(job => not played.snapshots[area.dusk].is_occupied(job.route))
+  }
+}
+
+// Returns words that the line has to have, for this trouble.
+fn words_for(area: Mountain, trouble: Trouble) -> Text {
+  match trouble {
+    :stranded(place) => "at {area.places[place].name}, with no way home"
+    :refilled(route) => {
+      top = area.places[area.routes[route].from].name
+      "({area.key(route)}) fills again, as skiers can still reach {top}."
+    }
+    :in_shadow(route) => "Shadow falls on {area.routes[route].name} ({area.key(route)})"
+    :stuck(lane) => "{area.patrollers[lane].name} is stuck"
+    :unfinished(route) => "could still be on {area.routes[route].name} ({area.key(route)})"
+    :late(lane) => "{area.patrollers[lane].name} isn't home"
+  }
+}
+
+test "the line, the ruler and the list of jobs agree with the evening" (seed: u64) {
+  var rng = random.new(seed), state = Game.new(), session = ui.Session.new((80, 24))
+  state.choose_next(rng.below(state.desks.size))
+  state.screen = :planning
+  edit work = state.desk()
+  area = work.stage.area
+  jobs = samples.near_miss(edit rng, work.stage)
+  enter(edit work, jobs)
+  clock = rng.between(0, area.dusk)
+  work.step_clock(clock)
+  played = play_out(area, jobs)
+
+  shown = render(edit session, edit state)
+  for index, route in area.routes {
+    dot = if played.snapshots[clock].is_occupied(index) { "●" } else { "○" }
+    expect shown.contains("{dot} {area.key(index)} {route.name}")
+  }
+
+  if jobs.jobs.is_empty() { return }  // The lesson is shown in place of the line.
+  match played.verdict {
+    :won(score) => expect shown.contains("Score {score}.")
+    :lost(_, :unfinished(_)) if jobs.jobs.size < area.routes.size => {
+      expect shown.contains("\n No trouble so far.")
+    }
+    :lost(tick, trouble) => {
+      line = shown.lines().first_where(row => row.starts_with(" ! {clock_time(tick)} "))
+      expect line is some(words) and words.contains(words_for(area, trouble))
+      if trouble is not :unfinished(_) and tick != clock {
+        // The ruler's mark is where the clock's goes at that time.
+        marked = ruler(shown).char_list().find('!')
+        state.desk().step_clock(tick - clock)
+        expect marked == ruler(render(edit session, edit state)).char_list().find('▼')
+      }
+    }
   }
 }
 

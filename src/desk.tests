@@ -128,3 +128,35 @@ test "edits keep every job that wasn't removed, and undo retraces them" (actions
     expect work.lanes() == earlier
   }
 }
+
+type Move = change(Action) | undo | clear
+
+// Starting from a win, a few changes can make another, which an empty desk would seldom reach.
+test "the best score is that of the best win that was ever on the desk" (moves: List<Move>) {
+  var work = with_jobs(0, "1ba"), best = 30
+  for move in moves {
+    match move {
+      :change(:place(route)) => work.place(route % 3)
+      :change(:lane(step)) => work.change_lane(step)
+      :change(:move(step)) => work.move_cursor(step)
+      :change(:reorder(step)) => work.reorder(step)
+      :change(:wait(step)) => work.change_wait(step)
+      :change(:remove) => work.remove()
+      :undo => work.undo()
+      :clear => work.clear()
+    }
+
+    if play_out(work.stage.area, work.plan).verdict is :won(score) { best = max(best, score) }
+    expect work.best == best
+  }
+}
+
+test "clearing empties every lane, and can be undone" {
+  var work = with_jobs(2, "1a")
+  work.change_lane(1)
+  work.press('2')
+  work.clear()
+  expect work.lanes() == ["^", ""]
+  work.undo()
+  expect work.lanes() == ["1a", "2^"]
+}

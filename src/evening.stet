@@ -1,8 +1,10 @@
 // Plays a plan out until dusk, and judges it.
+part evening_rules, proofs/evening
+
 import ./mountain { Mountain, minutes_per_tick, village }
 import ./patrol { Schedule, Shift }
 import ./plan { Plan }
-import ./skiers { Snapshot, keeps_time, overlooks_nobody }
+import ./skiers { Snapshot, afternoon, fills_from_the_top, keeps_time, overlooks_nobody }
 import ./way_home { gets_home, places_with_way_home }
 
 pub type Trouble =
@@ -18,95 +20,6 @@ pub type Verdict = won(score: Int) | lost(tick: Size, trouble: Trouble)
 
 // There's a snapshot for each tick from 0 to dusk, even after the plan is lost.
 pub data Evening { schedule: Schedule, snapshots: List<Snapshot>, verdict: Verdict }
-
-spec fn everyone_has_a_way_home(area: Mountain, now: Snapshot) -> Bool {
-  now.fits(area) and every place in 0..area.places.size {
-    if now.at_place[place] { gets_home(area, now.stages, place) }
-  }
-}
-
-spec fn shadows_are_empty(area: Mountain, tick: Int, now: Snapshot) -> Bool {
-  now.fits(area) and every index, route in area.routes {
-    if route.shadow is some(falls) and falls <= tick { not now.is_occupied(index) }
-  }
-}
-
-// Nobody is stranded or in a shadow, and no run has filled again.
-spec fn skiers_are_safe(area: Mountain, tick: Int, now: Snapshot) -> Bool {
-  everyone_has_a_way_home(area, now)
-    and shadows_are_empty(area, tick, now)
-    and every route in 0..area.routes.size { not now.is_refilled(route) }
-}
-
-spec fn is_deserted(area: Mountain, now: Snapshot) -> Bool {
-  now.fits(area)
-    and (every route in 0..area.routes.size { not now.is_occupied(route) })
-    and (every place in 0..area.places.size {
-      if now.at_place[place] { place == village }
-    })
-}
-
-spec fn is_home_by_dusk(area: Mountain, shift: Shift) -> Bool {
-  shift.progress is :home and shift.end <= area.dusk
-}
-
-// Every route's job is over by dusk, and by the time that its shadow falls.
-spec fn closes_all_in_time(area: Mountain, closings: [Size?]) -> Bool {
-  closings.size == area.routes.size and every index, route in area.routes {
-    closings[index] is some(start)
-      and start + route.ticks <= area.dusk
-      and if route.shadow is some(falls) { start + route.ticks <= falls }
-  }
-}
-
-// The minutes for which the runs among the first `count` routes are open. A tick is five minutes.
-spec fn minutes_open(area: Mountain, closings: [Size?], count: Int) -> Int {
-  range_list(0, count).sum(route => {
-    is_run = area.routes.get(route)?.kind is some(:open_run | :gated_run)
-    if is_run and closings.get(route) is some(some(start)) { 5 * start } else { 0 }
-  })
-}
-
-pub spec fn has_jobs_to_place(area: Mountain, jobs: Plan) -> Bool {
-  any route in 0..area.routes.size { not jobs.jobs.any(job => job.route == route) }
-}
-
-// Nothing goes wrong during this tick, for a skier or for a patroller.
-spec fn all_is_well(area: Mountain, shifts: [Shift], tick: Int, now: Snapshot) -> Bool {
-  skiers_are_safe(area, tick, now)
-    and every shift in shifts { not (shift.progress is :stuck and shift.end == tick) }
-}
-
-// What each kind of trouble says about the tick at which it's reported.
-spec fn is_real(
-  area: Mountain,
-  shifts: [Shift],
-  tick: Int,
-  now: Snapshot,
-  trouble: Trouble,
-) -> Bool {
-  now.fits(area) and match trouble {
-    :stranded(place) =>
-      place < area.places.size and now.at_place[place] and not gets_home(area, now.stages, place)
-    :refilled(route) => route < area.routes.size and now.is_refilled(route)
-    :in_shadow(route) => route < area.routes.size
-      and now.is_occupied(route)
-      and area.routes[route].shadow is some(falls)
-      and falls <= tick
-    :stuck(lane) =>
-      lane < shifts.size and shifts[lane].progress is :stuck and shifts[lane].end == tick
-    :unfinished(route) => tick == area.dusk and route < area.routes.size and now.is_occupied(route)
-    :late(lane) =>
-      tick == area.dusk and lane < shifts.size and not is_home_by_dusk(area, shifts[lane])
-  }
-}
-
-spec fn has_no_trouble(area: Mountain, shifts: [Shift], snapshots: [Snapshot]) -> Bool {
-  snapshots.size == area.dusk + 1
-    and (every tick, now in snapshots { all_is_well(area, shifts, tick, now) })
-    and is_deserted(area, snapshots[area.dusk])
-    and every shift in shifts { is_home_by_dusk(area, shift) }
-}
 
 pub fn play_out(area: Mountain, jobs: Plan) -> Evening {
   claim patrol.is_possible(area, result.schedule) and patrol.follows_plan(jobs, result.schedule)
@@ -147,17 +60,10 @@ pub fn play_out(area: Mountain, jobs: Plan) -> Evening {
   claim (result.verdict is :won(_))
     == has_no_trouble(area, result.schedule.shifts, result.snapshots)
 
-  claim if result.verdict is :won(points) {
-    points == minutes_open(area, result.schedule.closings, area.routes.size)
-  }
+  claim if result.verdict is :won(points) { points == minutes_open(area, result.schedule.closings) }
 
-  // The trouble that's reported is real, and there was none before it.
   claim if result.verdict is :lost(tick, trouble) {
-    tick <= area.dusk
-      and is_real(area, result.schedule.shifts, tick, result.snapshots[tick], trouble)
-      and every earlier in 0..tick {
-        all_is_well(area, result.schedule.shifts, earlier, result.snapshots[earlier])
-      }
+    is_first_trouble(area, result.schedule.shifts, result.snapshots, tick, trouble)
   }
 
   // The player is told that the run fills again because skiers can still reach its top.
@@ -170,15 +76,14 @@ pub fn play_out(area: Mountain, jobs: Plan) -> Evening {
     patrol.is_cut_off(area, result.schedule.closings, result.schedule.shifts[lane])
   }
 
-  // Being out at dusk is told only if nothing else goes wrong then.
-  claim if result.verdict is :lost(_, :unfinished(_) | :late(_)) {
-    all_is_well(area, result.schedule.shifts, area.dusk, result.snapshots[area.dusk])
-  }
-
   schedule = patrol.schedule(area, jobs)
   snapshots = skiers.until_dusk(area, schedule.closings)
   verdict = judge(area, jobs, schedule, snapshots)
   proof if verdict is :won(_) { a_win_is_in_time(area, schedule.closings, snapshots) }
+  proof if verdict is :lost(tick, :refilled(route)) {
+    a_first_refill_is_from_the_top(area, schedule.closings, snapshots, tick, route)
+  }
+
   Evening { schedule, snapshots, verdict }
 }
 
@@ -189,6 +94,14 @@ fn judge(area: Mountain, jobs: Plan, schedule: Schedule, snapshots: [Snapshot]) 
   claim if result is :lost(_, :unfinished(_)) and has_jobs_to_place(area, jobs) {
     (every shift in schedule.shifts { is_home_by_dusk(area, shift) })
       and every tick, now in snapshots { skiers_are_safe(area, tick, now) }
+  }
+
+  claim if result is :lost(tick, trouble) {
+    is_first_trouble(area, schedule.shifts, snapshots, tick, trouble)
+  }
+
+  claim if result is :lost(_, :late(lane)) {
+    every above in 0..lane { is_home_by_dusk(area, schedule.shifts[above]) }
   }
 
   for tick, now in snapshots {
@@ -254,48 +167,13 @@ pub fn stranded_places(area: Mountain, now: Snapshot) -> List<Bool> {
 
 // Each run scores a point for every minute until its sweep begins.
 fn score(area: Mountain, closings: [Size?]) -> Int {
-  claim result == minutes_open(area, closings, area.routes.size)
+  claim result == minutes_open(area, closings)
 
   var minutes = 0
   for index, route in area.routes {
-    invariant minutes == minutes_open(area, closings, index)
-
     start = closings[index] else panic("a winning plan closes every route")
     if route.kind.is_run { minutes += start * minutes_per_tick }
   }
 
   minutes
-}
-
-proof fn a_win_is_in_time(area: Mountain, closings: [Size?], snapshots: [Snapshot]) {
-  require snapshots.size == area.dusk + 1
-  require every tick, now in snapshots { keeps_time(area, closings, tick, now) }
-  require every tick, now in snapshots { shadows_are_empty(area, tick, now) }
-  require is_deserted(area, snapshots[area.dusk])
-  claim closes_all_in_time(area, closings)
-
-  prove every index, route in area.routes {
-    if route.shadow is some(falls) and falls <= area.dusk {
-      not snapshots[falls].is_occupied(index)
-    }
-  }
-}
-
-spec fn sweeps_no_run_sooner(area: Mountain, closings: [Size?], than: [Size?]) -> Bool {
-  every index, route in area.routes {
-    if route.kind.is_run and than.get(index) is some(some(earlier)) {
-      closings.get(index) is some(some(start)) and start >= earlier
-    }
-  }
-}
-
-// Of two wins, one that sweeps no run sooner never scores less, whatever it does with the lifts.
-pub proof fn keeping_runs_open_never_scores_less(area: Mountain, hasty: Plan, patient: Plan) {
-  claim if play_out(area, hasty) returns first and play_out(area, patient) returns second {
-    if first.verdict is :won(low)
-        and second.verdict is :won(high)
-        and sweeps_no_run_sooner(area, second.schedule.closings, first.schedule.closings) {
-      low <= high
-    }
-  }
 }

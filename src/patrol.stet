@@ -1,6 +1,6 @@
 // Works out where a plan takes each patroller, and so when each route is closed. Skiers never hold
 // a patroller up, so they aren't here.
-part patrol_rules
+part patrol_rules, proofs/patrol
 
 import ./mountain { Mountain, village }
 import ./plan { Job, Plan, has_no_route_twice }
@@ -43,19 +43,21 @@ pub fn schedule(area: Mountain, jobs: Plan) -> Schedule {
   // The patroller who is furthest behind always moves next, so every earlier closing is known.
   spec var clock = 0
   while furthest_behind(shifts) is some(lane) {
-    invariant shifts.size == area.patrollers.size and closings.size == area.routes.size
+    // `clock` is the time of the latest move, so a new closing can't undo a ride already taken.
+    invariant every shift in shifts { is_up_to(shift, clock) }
     invariant every other, shift in shifts { is_unbroken(area, area.patrollers[other].post, shift) }
     invariant every shift in shifts { travels_by_working_routes(area, closings, shift) }
-    invariant every shift in shifts { is_up_to(shift, clock) }
     invariant every other, shift in shifts {
       works_through(shift, jobs.jobs.filter(job => job.lane == other))
     }
 
     invariant every other, shift in shifts { has_only_fresh_jobs(jobs, other, shift, closings) }
-    invariant every shift in shifts { jobs_are_recorded(shift, closings) }
     invariant closings_are_made(shifts, closings) and closes_only_planned_routes(jobs, closings)
+
+    // These last because a closing time never changes.
     invariant every shift in shifts {
-      if shift.progress is :stuck { is_cut_off(area, closings, shift) }
+      jobs_are_recorded(shift, closings)
+        and if shift.progress is :stuck { is_cut_off(area, closings, shift) }
     }
 
     spec clock = shifts[lane].end
@@ -80,25 +82,6 @@ pub fn schedule(area: Mountain, jobs: Plan) -> Schedule {
 // Returns none once the patroller is home or stuck.
 pub fn Shift.leg_at(self, tick: Size) -> Leg? {
   @legs.first_where(leg => leg.start <= tick < leg.end)
-}
-
-// The patroller has set out on no travel after `clock`, and has nothing left to do before it.
-spec fn is_up_to(shift: Shift, clock: Int) -> Bool {
-  (shift.progress is not :working or clock <= shift.end) and every leg in shift.legs {
-    if leg.activity is :travel { leg.start <= clock }
-  }
-}
-
-// The jobs that are left are this lane's, and none of their routes has been closed.
-spec fn has_only_fresh_jobs(jobs: Plan, lane: Int, shift: Shift, closings: [Size?]) -> Bool {
-  has_no_route_twice(shift.jobs_left) and every job in shift.jobs_left {
-    jobs.jobs.has(job) and job.lane == lane and closings.get(job.route) is not some(some(_))
-  }
-}
-
-spec fn keeps_closings(before: [Size?], after: [Size?]) -> Bool {
-  before.size == after.size
-    and every route, closing in before { closing is none or after[route] == closing }
 }
 
 fn furthest_behind(shifts: [Shift]) -> Size? {
@@ -217,26 +200,15 @@ fn first_route(area: Mountain, is_usable: [Bool], from: Size, goal: Size) -> Siz
   panic("a place that has a way to the goal has a first route")
 }
 
-// A place has a time if a usable route leads from it to a place that has one.
-spec fn is_settled(area: Mountain, is_usable: [Bool], best: [Int?], routes: Int) -> Bool {
-  best.size == area.places.size and every index, route in area.routes {
-    if index < routes and is_usable.get(index) != false and best[route.to] is not none {
-      best[route.from] is not none
-    }
-  }
-}
-
 // Returns how long each place is from the goal, by the Bellman-Ford method.
 fn ticks_to(area: Mountain, is_usable: [Bool], goal: Size) -> List<Int?> {
-  claim is_settled(area, is_usable, result, area.routes.size) and result[goal] is not none
+  claim is_settled(area, is_usable, result) and result[goal] is not none
 
   var best = List<Int?>.filled(area.places.size, none)
   best[goal] = 0
   loop {
     var has_improved = false
     for index, route in area.routes {
-      invariant has_improved or is_settled(area, is_usable, best, index)
-
       if not is_usable[index] { continue }
       ticks = route.ticks + (best[route.to] else continue)
       if best[route.from] is some(known) and known <= ticks { continue }
@@ -245,24 +217,5 @@ fn ticks_to(area: Mountain, is_usable: [Bool], goal: Size) -> List<Int?> {
     }
 
     if not has_improved { return best }
-  }
-}
-
-proof fn no_way_is_missed(
-  area: Mountain,
-  is_usable: [Bool],
-  best: [Int?],
-  way: [Size],
-  from: Size,
-  goal: Size,
-) {
-  require is_settled(area, is_usable, best, area.routes.size),
-    goal < best.size,
-    best[goal] is not none
-  require leads(area, way, from, goal), every route in way { is_usable.get(route) != false }
-  claim from < best.size and best[from] is not none
-
-  if way.first() is some(first) {
-    no_way_is_missed(area, is_usable, best, way[1..], area.routes[first].to, goal)
   }
 }

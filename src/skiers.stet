@@ -170,6 +170,7 @@ fn Snapshot.spread(edit self, area: Mountain) {
 
   spec start = self
   while @first_leak(area) is some(leak) {
+    // Each mark that's added would have to be in any snapshot that overlooks nobody.
     invariant @stages == start.stages and every other: Snapshot {
       if other.stages == @stages
           and overlooks_nobody(area, other)

@@ -33,34 +33,55 @@ stars, press `X` to start again and type `1++ba`, which keeps both runs open ten
 | `n`, `?`, `q` | Next mountain, help, back or quit |
 
 ## What's proved
-These hold for any mountain and any plan.
-- In a winning plan, every place that could hold a skier has a way home at every tick, no run could
-  hold one once its shadow has fallen, and at dusk none could be outside the village.
-- A plan with no trouble wins. The trouble that's reported is real, and no earlier tick had any.
-- If a plan with jobs still to place is judged only to be unfinished, every patroller is home by
-  dusk, and at no tick is a skier stranded or in a shadow, or a swept run filled again. Showing just
-  that verdict as "No trouble so far" is only tested.
-- A patroller is judged late only if they aren't home by dusk, and everyone in a lane above is.
-- A place is called stranded only if it's marked as possibly holding a skier, and has no way home.
-- Wherever a skier could go next is marked too, including a cleared run that they can enter. A place
-  is emptied only by a job that starts there, and a run or lift only by its own job.
-- Nothing else is marked: no mark could be left out without breaking one of those two rules.
-- No run or lift is shown empty until its job has lasted the route's whole length.
-- A win scores the minutes before each run's sweep, so one that sweeps no run sooner never scores
-  less, or earns fewer stars. The best score only ever rises, to the score of a plan that wins.
-- Patrollers go without a jump from their posts, take each route from end to end, and never ride a
-  lift after its last chair.
-- Each patroller does their lane's jobs in order, each after its delay, until they're home or stuck.
-  The closing times that are judged are just the times at which those jobs start.
-- A patroller is stuck only if every way on needs a lift whose last chair has left.
-- A plan never has two jobs for one route. Placing, moving, delaying or removing a job keeps all
-  the others, and only removing, clearing or undoing can lose one.
+These hold for any mountain and any plan, whenever the game gives an answer.
+
+**Patrollers**
+- Each does their lane's jobs in order, each after its delay, until they're stuck or home with none
+  left. The closing times that are judged are exactly the times at which those jobs start.
+- They go from their posts without a jump, take each route from end to end, and never ride a lift
+  after its last chair.
+- One is stuck only if every way to their next job, or home, needs a lift whose last chair has left.
+
+**Skiers**
+- They could be anywhere at first, and wherever one could go next is marked too, including a cleared
+  run that they can enter.
+- A place is emptied only by a job that starts there. A run or lift is emptied only by its own job,
+  and not until that has lasted the route's whole length.
+- Nothing else is marked: no mark could be left out without breaking those rules.
+
+**The verdict**
+- A plan wins if it has no trouble, and only then. That is, at every tick every place that could
+  hold a skier has a way home, no swept run has filled again, no run in shadow could hold a skier
+  and no patroller is stuck. And at dusk, every skier and patroller is home.
+- In a win, every run and lift has a job, which is over by dusk and by its shadow.
+- The trouble that's reported is real, and no earlier tick had any. A run that's said to fill again
+  has no gate, and a skier could be at its top. A patroller who is called late is the topmost who
+  isn't home by dusk.
+- The line begins "Everyone is home!" just when the verdict is a win. It begins "No trouble so far"
+  only if there are jobs to place, every patroller is home by dusk, and at no tick is a skier
+  stranded or in a shadow, or a swept run filled again.
+
+**The score**
+- A win scores the minutes before each run's sweep. So of two wins, one that sweeps no run sooner
+  never scores less. More points never earn fewer stars, and it takes par to earn three.
+- Your best score only ever rises, and only to the score of the plan on your desk when that wins.
+
+**Editing**
+- A plan never has two jobs for one route. Placing, reordering, delaying or removing a job keeps all
+  the others, with their lanes and delays. Only removing, clearing or undoing can lose one.
 
 That each mountain's known plan wins, and scores par, is checked when the program is built.
 
 ## What's only tested
+- That working out an evening always ends, and that nothing panics.
 - That patrollers take the quickest way.
-- The second star, undo, the keys and everything that's drawn.
+- Which trouble is told when one tick has several, against a plain model of the judge.
+- Where in its lane a job goes, how much its delay changes, the cursor, the clock and undo.
+- That every winning edit counts toward the best score, and where the second star begins.
+- That each known plan can be typed in, and all the other keys.
+- All that's drawn. The proofs stop at the evening and the first words of the line. That the screen
+  shows this plan's evening is tested, by reading back the map's marks, the list of jobs, the ruler
+  and the line's names and time.
 
 Par is the best score that a search found, so it may be possible to beat it.
 
@@ -69,6 +90,7 @@ Par is the best score that a search found, so it may be possible to beat it.
 |-|-|
 | mountain, plan | A ski area, and the player's jobs |
 | patrol, skiers, way_home, evening | The rules: where patrollers go, where skiers could be, and who wins |
+| the `_rules` files, proofs/ | The terms that the claims about patrollers and verdicts use, and their lemmas |
 | puzzle, resort | The eight mountains, and their known plans |
 | desk, game | Editing a plan, the clock and the best scores |
 | view, the `_view` files, key_help, report | The screens, their keys and their words |

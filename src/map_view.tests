@@ -5,9 +5,9 @@ import ./resort
 import ./samples
 import ./way_home
 
-fn map(mountain: Size, lanes: [Str], tick: Size) -> Text {
+fn map(mountain: Size, lanes: [Str], tick: Size, size: (Int, Int) = (45, 14)) -> Text {
   area = resort.puzzles[mountain - 1].area
-  var frame = Frame.new((45, 14))
+  var frame = Frame.new(size)
   draw(edit frame, area, play_out(area, plan.written(area, lanes)), tick)
   frame.text()
 }
@@ -21,6 +21,13 @@ test "places show whether they could hold a skier, and whether that skier is str
 test "a route shows its direction until it's shut, which a run with no gate never is" {
   expect map(2, ["a"], 2).contains("‡a↓") and map(2, ["a"], 3).contains("‡a×")
   expect map(1, ["1ba"], 7).contains("1×") and map(1, ["1ba"], 7).contains("b↘")
+}
+
+test "patrollers at the map's edge hide neither a run's shadow nor each other" {
+  expect map(7, ["e"], 5, size: (47, 32)).contains("‡e↓◐")
+
+  crowded = map(7, ["e", "f", "4"], 5, size: (76, 43))
+  expect crowded.contains("A") and crowded.contains("B") and crowded.contains("C")
 }
 
 test "at any size, all of the writing is on the map, and none covers any other" {

@@ -30,24 +30,43 @@ test "patrollers at the map's edge hide neither a run's shadow nor each other" {
   expect crowded.contains("A") and crowded.contains("B") and crowded.contains("C")
 }
 
+// Checks that all of the writing is on the map, so that none can be covering any other.
+fn expect_nothing_hidden(size: (Int, Int), area: Mountain, played: Evening, tick: Size) {
+  var frame = Frame.new(size)
+  draw(edit frame, area, played, tick)
+  var rest = frame.text()
+  for place in area.places {
+    expect rest.count(place.name) == 1
+    rest = rest.replace(place.name, "")
+  }
+
+  for route in 0..area.routes.size { expect rest.count("{area.key(route)}") == 1 }
+  for patroller in area.patrollers { expect rest.count(patroller.name.first_bytes(1)) == 1 }
+  expect count_any(rest, "●○!⌂") == area.places.size
+  expect count_any(rest, "←↖↑↗→↘↓↙×") == area.routes.size
+  expect rest.count("‡") == area.routes.count(route => route.kind is :gated_run)
+  expect rest.count("◐") == area.routes.count(route => route.shadow is not none)
+  if played.verdict is :won(_) { expect not rest.contains("!") }
+}
+
+fn count_any(text: Str, marks: Str) -> Int { marks.char_list().sum(mark => text.count("{mark}")) }
+
 test "at any size, all of the writing is on the map, and none covers any other" {
   size = each((45, 14), (105, 30), (200, 14), (45, 50))
   stage = resort.puzzles[each(0..resort.puzzles.size)]
-  area = stage.area
-  played = play_out(area, stage.known_plan)
-  for tick in 0..=area.dusk {
-    var frame = Frame.new(size)
-    draw(edit frame, area, played, tick)
-    var rest = frame.text()
-    for place in area.places {
-      expect rest.count(place.name) == 1
-      rest = rest.replace(place.name, "")
-    }
+  played = play_out(stage.area, stage.known_plan)
+  for tick in 0..=stage.area.dusk { expect_nothing_hidden(size, stage.area, played, tick) }
+}
 
-    for route in 0..area.routes.size { expect rest.count("{area.key(route)}") == 1 }
-    for patroller in area.patrollers { expect rest.count(patroller.name.first_bytes(1)) == 1 }
-    expect rest.count("●") + rest.count("○") + rest.count("⌂") == area.places.size
-  }
+test "nothing is hidden, wherever the whole patrol goes together" (seed: u64) {
+  set_time_limit(120s)  // It draws a large frame for each tick.
+  var rng = random.new(seed)
+  size = (rng.between(45, 100), rng.between(14, 60))
+  stage = resort.puzzles[rng.below(resort.puzzles.size)]
+  var played = play_out(stage.area, samples.near_miss(edit rng, stage))
+  edit shifts = played.schedule.shifts
+  shifts = List.filled(shifts.size, shifts[rng.below(shifts.size)])
+  for tick in 0..=stage.area.dusk { expect_nothing_hidden(size, stage.area, played, tick) }
 }
 
 data Glyph { char: Char, style: Style }

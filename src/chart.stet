@@ -28,6 +28,10 @@ pub fn Point.cell(self) -> Cell {
   Cell { column: x.floor_div(columns_per_cell), row: y.floor_div(rows_per_cell) }
 }
 
+pub fn Cell.dots_from(self, other: Cell) -> Int {
+  (@column - other.column).abs() * columns_per_cell + (@row - other.row).abs() * rows_per_cell
+}
+
 pub fn Chart.point(self, place: Place) -> Point {
   top_margin = 1 + @rows / 15
   column = side_margin + place.east * (@columns - 1 - 2 * side_margin) / 100

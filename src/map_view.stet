@@ -220,13 +220,12 @@ fn Scene.mark_patroller(
   @write(edit frame, spots, area.patrollers[lane].initial(), style)
 }
 
-// Writes at the first of the spots that's free, or at the first of all if none is.
+// Writes at the first of the spots that's free, or as near to the first as it can.
 fn Scene.write(edit self, edit frame: Frame, spots: [Cell], text: Str, style: Style) {
   width = text.char_count()
-  start = spots.first_where(spot => cells_of(spot, width).all(cell => @is_free(cell))) else spots[0]
+  start = spots.first_where(spot => @has_room(spot, width)) else @nearest_room(spots[0], width)
   for offset, char in text.char_list() {
     cell = Cell { ..start, column: start.column + offset }
-    if not @is_inside(cell) { continue }
     background = if style.reverse { palette.map_ink } else { @background(cell) }
     frame.put(cell.column, cell.row, "{char}", Style { ..style, background })
     @taken.add(cell)
@@ -237,7 +236,19 @@ fn Scene.within_sides(self, start: Cell, width: Size) -> Cell {
   Cell { ..start, column: start.column.clamp(0, @chart.columns - width) }
 }
 
-fn Scene.is_free(self, cell: Cell) -> Bool { @is_inside(cell) and not @taken.has(cell) }
+fn Scene.nearest_room(self, to: Cell, width: Size) -> Cell {
+  var starts = List<Cell>()
+  for row in 0..@chart.rows {
+    starts.extend(cells_of(Cell { column: 0, row }, @chart.columns))
+  }
+
+  starts.retain(start => @has_room(start, width))
+  starts.min_by(start => start.dots_from(to)) else panic("the map has room for all of its writing")
+}
+
+fn Scene.has_room(self, start: Cell, width: Size) -> Bool {
+  cells_of(start, width).all(cell => @is_inside(cell) and not @taken.has(cell))
+}
 
 fn Scene.is_inside(self, cell: Cell) -> Bool {
   0 <= cell.column < @chart.columns and 0 <= cell.row < @chart.rows

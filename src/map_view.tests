@@ -24,7 +24,7 @@ test "a route shows its direction until it's shut, which a run with no gate neve
 }
 
 test "patrollers at the map's edge hide neither a run's shadow nor each other" {
-  expect map(7, ["e"], 5, size: (47, 32)).contains("‡e↓◐")
+  expect map(7, ["e"], 5, size: (47, 32)).contains("‡e×◐")
 
   crowded = map(7, ["e", "f", "4"], 5, size: (76, 43))
   expect crowded.contains("A") and crowded.contains("B") and crowded.contains("C")

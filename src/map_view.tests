@@ -1,3 +1,4 @@
+import colors { ColorSupport }
 import random
 import ./evening { play_out }
 import ./plan
@@ -114,4 +115,19 @@ test "each place and route is shown as it is at that tick" (seed: u64) {
     expect (color == palette.map_trouble) == (has_begun and now.roaming[index])
     expect (sign == '×') == (has_begun and route.kind is not :open_run)
   }
+}
+
+// Returns the cells as they come out on a terminal, which has to use the nearest color that it has.
+fn on_terminal(frame: Frame, support: ColorSupport) -> List<Glyph> {
+  var terminal = tui.Pane.new(frame.columns, frame.rows, 0)
+  _ = terminal.push(frame.runs().map(row => tui.format_runs(row, support)).join("\r\n"))
+  glyphs(terminal.frame(0)).flat_map(row => row)
+}
+
+test "an empty summit can be seen on a terminal with 16 colors" {
+  area = resort.larch_hill()
+  var frame = Frame.new((45, 14))
+  draw(edit frame, area, play_out(area, plan.written(area, ["1ba"])), 2)
+  summit = on_terminal(frame, :ansi16).first_where(glyph => glyph.char == '○')
+  expect summit is some(mark) and mark.style.color != mark.style.background
 }

@@ -131,3 +131,17 @@ test "an empty summit can be seen on a terminal with 16 colors" {
   summit = on_terminal(frame, :ansi16).first_where(glyph => glyph.char == '○')
   expect summit is some(mark) and mark.style.color != mark.style.background
 }
+
+test "no writing or line is the color of its background, on any color terminal" (seed: u64) {
+  var rng = random.new(seed)
+  var frame = Frame.new((rng.between(45, 160), rng.between(14, 40)))
+  stage = resort.puzzles[rng.below(resort.puzzles.size)]
+  played = play_out(stage.area, samples.near_miss(edit rng, stage))
+  draw(edit frame, stage.area, played, rng.between(0, stage.area.dusk))
+  for support in [ColorSupport.ansi16, :ansi256, :true_color] {
+    for glyph in on_terminal(frame, support) {
+      is_scenery = glyph.char is ' ' | '▁'..='▇'
+      expect is_scenery or glyph.style.color != glyph.style.background
+    }
+  }
+}

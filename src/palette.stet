@@ -14,7 +14,7 @@ pub const lift_job = Color.cyan
 
 // The map paints its own dark background, so its colors don't depend on the terminal's theme.
 pub const map_occupied = Color.rgb(255, 200, 80)
-pub const map_empty = Color.rgb(135, 155, 185)
+pub const map_empty = Color.rgb(160, 168, 182)  // With 16 colors, a bluer gray would match the sky.
 pub const map_patrol = Color.rgb(120, 235, 245)
 pub const map_trouble = Color.rgb(255, 95, 95)
 pub const map_home = Color.rgb(130, 240, 140)

@@ -219,6 +219,16 @@ test "a job that's far past dusk is scrolled into sight" {
   expect lane(screen(1, "1++++++b++++++a++++++"), "Ada").ends_with("·▸a")
 }
 
+test "stepping through a plan that runs far past dusk shows the clock, the lane and the trouble" {
+  shown = screen(1, "1++++++b++++++a++++++,,,,,,")
+  expect ruler(shown).contains("▼") and lane(shown, "Ada").contains("▏1")
+  expect ruler(screen(2, "a{"+".repeat(13)}b{"+".repeat(13)}1+++++,,")).ends_with("!")
+}
+
+test "a ruler that has scrolled shows no part of a time" {
+  expect not screen(1, "1++b++a++").contains("\n:05")
+}
+
 test "stepping shows what the patrollers are doing" {
   expect screen(3, "1{down}2,,,").contains("▼ 15:15 Ada skis down a · Bo skis down b")
   expect screen(1, "1ba,,,,.").contains("▼ 15:10 Ada sweeps b")

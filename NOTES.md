@@ -46,5 +46,7 @@
   home, but being stuck at dusk itself, like a stranding, a refill or a shadow then, is told first.
 - Once every job is placed, a skier who could still be out at dusk is told before a late patroller,
   and has no `!` on the ruler.
+- The lanes scroll to keep a selected job in sight, even if that takes the ruler off the screen.
+  Stepping, playing or jumping to the outcome brings the whole evening back.
 - Any win earns one star, nine tenths of par two, and par three. Looking at the known plan earns
   none, and costs none.

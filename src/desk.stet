@@ -177,6 +177,8 @@ pub fn Desk.step_clock(edit self, step: Int) {
 
 pub fn Desk.go_to_outcome(edit self) { @pause_at(@outcome_tick()) }
 
+pub fn Desk.is_following_cursor(self) -> Bool { @playback is :following_cursor }
+
 pub fn Desk.is_playing(self) -> Bool { @playback is :playing }
 
 // Playing goes on from a pause, and otherwise starts from the beginning.

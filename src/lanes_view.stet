@@ -20,10 +20,11 @@ pub fn draw(edit frame: Frame, work: Desk, played: Evening) {
   tick_width = max((frame.columns - name_columns) / (area.dusk + ticks_after_dusk), 2)
   lanes = played.schedule.shifts.map(shift => bars(area, shift, tick_width, selected))
 
-  // A plan that runs far past dusk scrolls, to keep the selected job in sight.
+  // A plan that runs far past dusk scrolls, to keep the selected job in sight until the player
+  // turns to the clock.
   var left = name_columns
   for bar in lanes[work.cursor.lane] {
-    if bar.job is not none and bar.job == selected {
+    if work.is_following_cursor() and bar.job is not none and bar.job == selected {
       left = min(left, frame.columns - bar.column - bar.text.char_count())
     }
   }
@@ -55,15 +56,22 @@ fn draw_ruler(edit frame: Frame, area: Mountain, left: Int, tick_width: Int) {
   for tick in 0..area.dusk by ticks_per_label {
     column = left + tick * tick_width
     frame.put(column, 1, "┴", palette.quiet)
-    if column + 5 < dusk_column { frame.put(column - 2, 0, clock_time(tick), palette.quiet) }
+    if column + 5 < dusk_column {
+      put_time(edit frame, column - 2, clock_time(tick), palette.quiet)
+    }
   }
 
-  frame.put(dusk_column - 1, 0, "dusk", palette.shadow)
+  put_time(edit frame, dusk_column - 1, "dusk", palette.shadow)
   for index, route in area.routes {
     if route.shadow is some(falls) {
       frame.put(left + falls * tick_width, 1, "◐{area.key(index)}", palette.shadow)
     }
   }
+}
+
+// Part of a time could be misread, so one that has scrolled past the edge is left out.
+fn put_time(edit frame: Frame, column: Int, time: Str, style: Style) {
+  if column >= 0 { frame.put(column, 0, time, style) }
 }
 
 fn bars(area: Mountain, shift: Shift, tick_width: Int, selected: Size?) -> List<Bar> {

@@ -65,10 +65,13 @@ These hold for any mountain and any plan, whenever the game gives an answer.
 - A win scores the minutes before each run's sweep. So of two wins, one that sweeps no run sooner
   never scores less. More points never earn fewer stars, and it takes par to earn three.
 - Your best score only ever rises, and only to the score of the plan on your desk when that wins.
+  A mountain has stars just when it has a best score, and three just when that has reached par.
 
 **Editing**
 - A plan never has two jobs for one route. Placing, reordering, delaying or removing a job keeps all
-  the others, with their lanes and delays. Only removing, clearing or undoing can lose one.
+  the others, with their order, lanes and delays. Only removing, clearing or undoing can lose one.
+- The selected job is in the cursor's lane. Delaying it keeps it there, and changes its delay by
+  just what was asked, unless that would be below nothing or as long as the evening.
 
 That each mountain's known plan wins, and scores par, is checked when the program is built.
 
@@ -76,7 +79,7 @@ That each mountain's known plan wins, and scores par, is checked when the progra
 - That working out an evening always ends, and that nothing panics.
 - That patrollers take the quickest way.
 - Which trouble is told when one tick has several, against a plain model of the judge.
-- Where in its lane a job goes, how much its delay changes, the cursor, the clock and undo.
+- Where in its lane a job goes, which of a lane's jobs is selected, the clock and undo.
 - That every winning edit counts toward the best score, and where the second star begins.
 - That each known plan can be typed in, and all the other keys.
 - All that's drawn. The proofs stop at the evening and the first words of the line. That the screen

@@ -1,7 +1,7 @@
 // The player's work on one mountain: the plan, the cursor in its lanes, the time that's being
 // looked at, and the best score so far.
 import ./evening { Evening, play_out }
-import ./plan { Job, Plan }
+import ./plan { Job, Plan, jobs_except }
 import ./puzzle { Puzzle }
 
 // `passed` is how many of the lane's jobs are before the cursor. The last of those is selected, and
@@ -37,11 +37,16 @@ spec fn keeps_every_job(before: Plan, after: Plan) -> Bool {
   every job in before.jobs { after.jobs.any(kept => kept.route == job.route) }
 }
 
-// The jobs for all other routes are still there, with the same lanes and delays, and none is new.
+// The jobs for all other routes are still there, with the same order, lanes and delays, and none is
+// new.
 spec fn changes_only(route: Size, before: Plan, after: Plan) -> Bool {
-  every job: Job {
+  jobs_except(route, after.jobs) == jobs_except(route, before.jobs) and every job: Job {
     if job.route != route { after.jobs.has(job) == before.jobs.has(job) }
   }
+}
+
+spec fn changes_at_most(selected: Job?, before: Plan, after: Plan) -> Bool {
+  if selected is some(job) { changes_only(job.route, before, after) } else { after == before }
 }
 
 pub fn Desk.new(stage: Puzzle) -> Desk {
@@ -58,10 +63,16 @@ pub fn Desk.with_known_plan(stage: Puzzle) -> Desk {
 pub fn Desk.evening(self) -> Evening { play_out(@stage.area, @plan) }
 
 pub fn Desk.stars(self) -> Size {
+  claim (result == 0) == (@best is none)
+  claim (result == 3) == (@best is some(score) and score >= @stage.par)
+
   if @best is some(score) { @stage.stars(score) } else { 0 }
 }
 
 pub fn Desk.selected(self) -> Job? {
+  claim (result is none) == (@cursor.passed == 0)
+  claim if result is some(job) { @plan.jobs.has(job) and job.lane == @cursor.lane }
+
   if @cursor.passed == 0 { none } else { @plan.lane(@cursor.lane)[@cursor.passed - 1] }
 }
 
@@ -94,6 +105,7 @@ pub fn Desk.place(edit self, route: Size) {
 // Moves the selected job earlier or later in its lane.
 pub fn Desk.reorder(edit self, step: Int) {
   claim every job: Job { @plan.jobs.has(job) == (old @plan.jobs).has(job) }
+  claim changes_at_most((old self).selected(), old @plan, @plan)
 
   job = @selected() else return
   position = @cursor.passed - 1 + step
@@ -102,10 +114,14 @@ pub fn Desk.reorder(edit self, step: Int) {
 
 // A wait that lasted until dusk could never be part of a win, so they stop short of that.
 pub fn Desk.change_wait(edit self, step: Int) {
+  claim changes_at_most((old self).selected(), old @plan, @plan)
   claim if (old self).selected() is some(job) {
-    changes_only(job.route, old @plan, @plan)
-  } else {
-    @plan == old @plan
+    any delayed in @plan.jobs {
+      delayed.route == job.route
+        and delayed.lane == job.lane
+        and delayed.wait
+          == job.wait + if 0 <= job.wait + step < @stage.area.dusk { step } else { 0 }
+    }
   }
 
   job = @selected() else return
@@ -114,6 +130,7 @@ pub fn Desk.change_wait(edit self, step: Int) {
 }
 
 pub fn Desk.remove(edit self) {
+  claim changes_at_most((old self).selected(), old @plan, @plan)
   claim every job: Job {
     @plan.jobs.has(job) == ((old @plan.jobs).has(job) and (old self).selected() != job)
   }

@@ -20,8 +20,13 @@ pub spec fn has_no_route_twice(jobs: [Job]) -> Bool {
   }
 }
 
+pub spec fn jobs_except(route: Size, jobs: [Job]) -> [Job] {
+  jobs.filter(job => job.route != route)
+}
+
 pub fn Plan.lane(self, lane: Size) -> List<Job> {
   claim has_no_route_twice(result)
+  claim every job: Job { result.has(job) == (@jobs.has(job) and job.lane == lane) }
 
   @jobs.filter(job => job.lane == lane)
 }
@@ -41,6 +46,7 @@ pub fn Plan.unplaced_routes(self, area: Mountain) -> List<Size> {
 }
 
 pub fn Plan.remove(edit self, route: Size) {
+  claim jobs_except(route, @jobs) == jobs_except(route, old @jobs)
   claim every job: Job {
     @jobs.has(job) == ((old @jobs).has(job) and job.route != route)
   }
@@ -52,6 +58,7 @@ pub fn Plan.remove(edit self, route: Size) {
 // any other job for its route, which isn't counted in the position.
 pub fn Plan.put(edit self, job: Job, position: Size) {
   claim @jobs.has(job)
+  claim jobs_except(job.route, @jobs) == jobs_except(job.route, old @jobs)
   claim every other: Job {
     if other.route != job.route { @jobs.has(other) == (old @jobs).has(other) }
   }

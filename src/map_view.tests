@@ -117,6 +117,39 @@ test "each place and route is shown as it is at that tick" (seed: u64) {
   }
 }
 
+test "a patroller is drawn where they are, along a route or at a place" {
+  sheet = Chart { columns: 45, rows: 14 }
+  places = resort.larch_hill().places.map(place => sheet.point(place).cell().row)
+  (home, top, hut) = (places[0], places[1], places[2])
+  rows = List.filled_by(7, tick => {
+    map(1, ["1.ba"], tick).lines().find_where(line => line.contains("A"))
+      else panic("Ada is missing")
+  })
+
+  expect rows[0] == home and top < rows[1] < home and rows[2] == top and rows[3] == top
+  expect top < rows[4] < hut and rows[5] == hut and rows[6] == home
+}
+
+fn count_dots(shown: Str) -> Int {
+  shown.char_list()
+    .sum(char => if char is '⠁'..='⣿' { Int(u8.wrap(Int(char)).count_ones()) } else { 0 })
+}
+
+test "a route's line thins out once it's empty" {
+  dots = [1, 2, 4, 5].map(tick => count_dots(map(1, ["1ba"], tick)))
+  expect dots[0] > dots[1] > dots[2] > dots[3]
+}
+
+test "a shadow is on the map from the time that it falls" {
+  area = resort.puzzles[4].area
+  tick = each(0..=area.dusk)
+  var frame = Frame.new((45, 14))
+  draw(edit frame, area, play_out(area, plan.written(area, [""])), tick)
+  is_shaded =
+    glyphs(frame).any(row => row.any(glyph => glyph.style.background == palette.map_shadow))
+  expect is_shaded == (tick >= 7)
+}
+
 // Returns the cells as they come out on a terminal, which has to use the nearest color that it has.
 fn on_terminal(frame: Frame, support: ColorSupport) -> List<Glyph> {
   var terminal = tui.Pane.new(frame.columns, frame.rows, 0)

@@ -42,6 +42,12 @@ test "patrollers share the last chair, whichever lane closes the lift" {
   expect timeline(["b", "1"]) == [">>bb> home", "11>>> home"]
 }
 
+test "of two ways that are as quick, a patroller takes the route that's listed first" {
+  var area = resort.larch_hill()
+  area.routes.push(area.routes[0])
+  expect schedule(area, plan.written(area, ["b"])).shifts[0].legs[0].route == 0
+}
+
 fn is_working(area: Mountain, done: Schedule, route: Size, now: Size) -> Bool {
   area.routes[route].kind.is_run or done.shifts.all(shift => shift.legs.all(leg => {
     leg.activity is not :close or leg.route != route or leg.start >= now

@@ -1,12 +1,15 @@
 // A Session runs the view with no terminal.
 import random
+import extra/tui { Frame }
 import ./evening { Trouble, play_out }
+import ./map_view
 import ./mountain { Mountain, clock_time }
 import ./plan { Job, Plan }
 import ./samples
 
 const up = "\x1b[A"
 const down = "\x1b[B"
+const right = "\x1b[C"
 const left = "\x1b[D"
 
 fn render(edit session: ui.Session, edit state: Game) -> Text {
@@ -35,6 +38,7 @@ fn ruler(shown: Str) -> Text {
 
 test "a new mountain shows its jobs and its lesson" {
   expect screen(1, "").contains("1 Larch Chair  lift 10m")
+  expect screen(1, "").contains("par 50  dusk 15:35")
   expect screen(1, "").contains("Close the lift first")
   expect screen(1, "1").contains("Still to place: a b")
 }
@@ -165,7 +169,7 @@ fn words_for(area: Mountain, trouble: Trouble) -> Text {
   }
 }
 
-test "the line, the ruler and the list of jobs agree with the evening" (seed: u64) {
+test "the map, the line, the ruler and the list of jobs agree with the evening" (seed: u64) {
   var rng = random.new(seed), state = Game.new(), session = ui.Session.new((80, 24))
   state.choose_next(rng.below(state.desks.size))
   state.screen = :planning
@@ -180,8 +184,16 @@ test "the line, the ruler and the list of jobs agree with the evening" (seed: u6
   shown = render(edit session, edit state)
   for index, route in area.routes {
     dot = if played.snapshots[clock].is_occupied(index) { "●" } else { "○" }
-    expect shown.contains("{dot} {area.key(index)} {route.name}")
+    entry = shown.lines()[1 + index].cut_text("{dot} {area.key(index)} {route.name}").1
+    words = (entry else panic("{route.name} isn't listed")).words().list()
+    for lane, patroller in area.patrollers {
+      expect words.has(patroller.initial()) == (jobs.job_for(index)?.lane == lane)
+    }
   }
+
+  var map = Frame.new((45, 17 - area.patrollers.size))
+  map_view.draw(edit map, area, played, clock)
+  for row, line in map.text().lines() { expect shown.lines()[1 + row].starts_with(line) }
 
   if jobs.jobs.is_empty() { return }  // The lesson is shown in place of the line.
   match played.verdict {
@@ -210,6 +222,8 @@ test "a lane shows travel, waits and jobs" {
 test "the keys rearrange the lanes" {
   expect screen(1, "1ab[").contains("Everyone is home!")
   expect screen(1, "1ab{left}]").contains("Everyone is home!")
+  expect screen(1, "1ab{left}{right}[").contains("Everyone is home!")
+  expect lane(screen(7, "{up}1"), "Cy").starts_with("▸Cy▸1")
   expect screen(1, "1ba+++-").contains("Score 40")
   expect screen(1, "1bax\x7fu").contains("Still to place: a\n")
   expect lane(screen(3, "1{down}a{up}"), "Bo").contains("▏a")
@@ -233,6 +247,8 @@ test "stepping shows what the patrollers are doing" {
   expect screen(3, "1{down}2,,,").contains("▼ 15:15 Ada skis down a · Bo skis down b")
   expect screen(1, "1ba,,,,.").contains("▼ 15:10 Ada sweeps b")
   expect screen(1, "1ba\r").contains("▼ 15:35 Ada is home")
+  expect screen(1, "b\r").contains("▼ 15:10 Ada sweeps b")
+  expect screen(3, "{down}1ca").contains("▼ 15:25 Ada is home · Bo is stuck")
 }
 
 test "space plays the plan by itself" {
@@ -262,6 +278,13 @@ test "a window that's too small says so, and loses nothing" {
   expect render(edit session, edit state).contains("at least 80 by 24")
   session.resize((80, 24))
   expect render(edit session, edit state).contains("Score 30")
+}
+
+test "q quits from a window that's too small" {
+  var state = Game.new(), session = ui.Session.new((79, 24))
+  session.send_keys("q")
+  _ = render(edit session, edit state)
+  expect session.has_quit()
 }
 
 test "no keys break the screen, at any size" (choices: List<u8>, wider: u8, taller: u8) {

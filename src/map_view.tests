@@ -130,6 +130,11 @@ test "a patroller is drawn where they are, along a route or at a place" {
   expect top < rows[4] < hut and rows[5] == hut and rows[6] == home
 }
 
+test "a patroller who is stuck is drawn there, apart from those who are home" {
+  shown = map(8, ["fa", "1...3"], 14)
+  expect shown.contains("●A") and shown.contains("C⌂B")
+}
+
 fn count_dots(shown: Str) -> Int {
   shown.char_list()
     .sum(char => if char is '⠁'..='⣿' { Int(u8.wrap(Int(char)).count_ones()) } else { 0 })

@@ -9,6 +9,12 @@
   best scores last until it's quit, and every mountain can be played from the start.
 - **Is a patroller home who is in the Village at dusk, with a job still to do?** I took it that they
   aren't, as their lane's ⌂ comes later, and that job can't be over by dusk.
+- **Should a run score while no new skier can reach it?** It does, until its sweep, and lifts score
+  nothing. So on Larch Hill `1b++a`, which shuts the only lift at 15:00, earns par just as `1++ba`
+  does. Counting only the time when a run can be reached from the Village would change the pars.
+- **Should patrollers foresee a lift's closing?** They don't. On Last Chair Down, with `fa` for Ada
+  and `13+++` for Bo, Ada heads for the Hollow Tow, misses its last chair and is stuck, though the
+  Lake Chair would have served. They could instead be routed by the whole plan's closing times.
 
 ## Rules that must always hold
 1. My plan never wins if, at any time, a place that could hold a skier has no way home, and I'm

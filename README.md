@@ -79,12 +79,13 @@ That each mountain's known plan wins, and scores par, is checked when the progra
 - That working out an evening always ends, and that nothing panics.
 - That patrollers take the quickest way.
 - Which trouble is told when one tick has several, against a plain model of the judge.
-- Where in its lane a job goes, which of a lane's jobs is selected, the clock and undo.
+- Where in its lane a job goes, how the cursor moves and which job it selects, the clock and undo.
 - That every winning edit counts toward the best score, and where the second star begins.
 - That each known plan can be typed in, and all the other keys.
 - All that's drawn. The proofs stop at the evening and the first words of the line. That the screen
-  shows this plan's evening is tested, by reading back the map's marks, the list of jobs, the ruler
-  and the line's names and time.
+  shows this plan's evening is tested, by reading back the map's marks, the list of jobs, the ruler,
+  the lanes and the line's names and time. So is that nothing on the map is hidden, by other writing
+  or by the color behind it.
 
 Par is the best score that a search found, so it may be possible to beat it.
 

@@ -1,20 +1,7 @@
 # Notes
 
 ## Open questions about the spec
-- **Can a run be roped off?** The spec doesn't say. If none could, a run into a far valley would
-  refill for as long as the lift out of that valley turned, and no such mountain could be won. If
-  all could, no cleared run would ever refill. So some runs have a gate, which the sweep shuts, and
-  the rest have none.
-- **Should progress be saved?** The spec doesn't ask for it, so the game touches no files. Plans and
-  best scores last until it's quit, and every mountain can be played from the start.
-- **Is a patroller home who is in the Village at dusk, with a job still to do?** I took it that they
-  aren't, as their lane's ⌂ comes later, and that job can't be over by dusk.
-- **Should a run score while no new skier can reach it?** It does, until its sweep, and lifts score
-  nothing. So on Larch Hill `1b++a`, which shuts the only lift at 15:00, earns par just as `1++ba`
-  does. Counting only the time when a run can be reached from the Village would change the pars.
-- **Should patrollers foresee a lift's closing?** They don't. On Last Chair Down, with `fa` for Ada
-  and `13+++` for Bo, Ada heads for the Hollow Tow, misses its last chair and is stuck, though the
-  Lake Chair would have served. They could instead be routed by the whole plan's closing times.
+None.
 
 ## Rules that must always hold
 1. My plan never wins if, at any time, a place that could hold a skier has no way home, and I'm
@@ -29,9 +16,16 @@
 8. I'm never told that there's no trouble so far when, by the plan as it stands, a patroller isn't
    home at dusk.
 9. I'm never told that a patroller isn't home who is home by dusk.
+10. Every grade and number gives a mountain that I can win, at par, by typing in its known plan.
+11. The same grade and number always give the same mountain and par, whatever the machine, the window
+    or what I played before.
+12. My plan and best score on one mountain never show up on another, or get lost by visiting another.
 
 ## Other rules
 - Time goes in ticks of five minutes, from 15:00. Skiers may move at any speed within a tick.
+- Only some runs have a gate, which the sweep shuts.
+- A run is open, and scores, until its sweep, whatever the lifts do.
+- Nothing is saved at quitting. Each mountain keeps its own plan, undo and best score until then.
 - The village could always send out more skiers, by any lift that's still open there.
 - A run or lift has one job at most, since sweeping twice never helps. So a run that fills again
   loses the plan at once. Pressing the key of a job that's placed moves it, with its delay.
@@ -43,6 +37,7 @@
 - Travel clears nothing, and patrollers may ski past a shut gate or through a shadow.
 - A delay is spent at the job's start, after the travel. It's always shorter than the whole evening.
 - After the last job, a patroller goes home. One who can't reach a job or home loses the plan.
+- A patroller with a job left at dusk isn't home, even in the Village.
 - A sweep that ends exactly at its shadow, or at dusk, is in time. So is getting home at dusk.
 - Only the earliest trouble is put in words, but the map goes on showing the rest of the evening.
 - With jobs still to place, "No trouble so far" means that nothing is wrong, except that the runs
@@ -56,3 +51,30 @@
   Stepping, playing or jumping to the outcome brings the whole evening back.
 - Any win earns one star, nine tenths of par two, and par three. Looking at the known plan earns
   none, and costs none.
+
+### Numbered mountains
+- Blue has 1 or 2 patrollers, 6 to 8 runs and lifts, no shadow and no linking lift. Red has 2
+  patrollers, 9 to 11 runs and lifts, 1 or 2 shadows, and may have links. Black has 3 patrollers, 12
+  to 14 runs and lifts, 1 to 3 shadows and at least one link.
+- With everything open, each place can be reached from the Village and has a way home.
+- On the map, runs go downhill, and lifts other than links go uphill.
+- There's a run with a gate and a run without.
+- There's a far valley, which is a place from which runs alone don't lead home. All such places are
+  named in place of a lesson.
+- No name is used twice on a mountain.
+- At 80 by 24, every name and mark shows whole, and no route is drawn through the mark of a place
+  that isn't one of its ends. So no two shadows fall at once, as they'd share a spot on the ruler.
+- Every patroller has a job in the known plan, and the last gets home at most five minutes before
+  dusk. Dusk is 16:30 at the latest.
+- A shadow falls at least ten minutes before dusk, and at most five minutes after the known plan's
+  sweep of its run ends.
+- No win beats par that differs from the known plan only by five minutes in one delay, or by one job
+  moved, with its delay, to any position in any lane. A cleverer plan may.
+- Of each grade's first hundred, at least ninety differ from one another in more than names and
+  drawing.
+- Any mountain appears within half a second.
+- `#` takes up to four digits, counting leading zeros, and ignores more. Nothing, or zero, leaves the
+  number as it was. While it's asking, `?` opens the help, and `q` and the arrows do nothing.
+- `n` goes to the grade's next number, from 9999 to 1, and the menu's row follows it. On the eighth
+  mountain it goes to the first.
+- The total "of 24 stars" counts only the eight.

@@ -1,0 +1,11 @@
+// The grades of the mountains that the game builds, and the numbers that tell those apart.
+
+pub type Links = forbidden | allowed | required
+
+// Each pair is the fewest and the most that a mountain may have.
+pub table Grade | title: Str | patrollers: (Int, Int) | routes: (Int, Int) | shadows: (Int, Int)
+    | links: Links {
+  blue  | "Blue"  | (1, 2) | (6, 8)   | (0, 0) | :forbidden
+  red   | "Red"   | (2, 2) | (9, 11)  | (1, 2) | :allowed
+  black | "Black" | (3, 3) | (12, 14) | (1, 3) | :required
+}

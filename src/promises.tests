@@ -1,0 +1,48 @@
+// What a new mountain has to be like, written from the ticket's words and with none of the
+// builder's code.
+import ./chart { Chart }
+import ./mountain { Mountain, Route, village }
+
+fn leads(routes: [Route], from: Size, to: Size) -> Bool {
+  var reached: List<Size> = [from], at = 0
+  while at < reached.size {
+    place = reached[at]
+    for route in routes {
+      if route.from == place { reached.push_unique(route.to) }
+    }
+
+    at += 1
+  }
+
+  reached.has(to)
+}
+
+pub fn is_far_valley(area: Mountain, place: Size) -> Bool {
+  not leads(area.routes.filter(route => route.kind.is_run), place, village)
+}
+
+pub fn expect_all_joined(area: Mountain) {
+  for place in 0..area.places.size {
+    expect leads(area.routes, village, place) and leads(area.routes, place, village)
+  }
+}
+
+// The maps on a screen of 80 by 24: the menu's, and the one beside the list of jobs.
+pub fn smallest_maps(area: Mountain) -> List<Chart> {
+  [Chart { columns: 48, rows: 15 }, Chart { columns: 45, rows: 17 - area.patrollers.size }]
+}
+
+pub fn expect_clear_routes(area: Mountain) {
+  for sheet in smallest_maps(area) {
+    marks = area.places.map(place => sheet.point(place).cell())
+    for route in area.routes {
+      drop = marks[route.to].row - marks[route.from].row
+      if route.kind.is_run { expect drop > 0 }
+      if route.kind is :lift { expect drop < 0 }
+      cells = sheet.track(area, route).map(point => point.cell())
+      for place, mark in marks {
+        expect cells.has(mark) == (place == route.from or place == route.to)
+      }
+    }
+  }
+}

@@ -9,3 +9,11 @@ pub table Grade | title: Str | patrollers: (Int, Int) | routes: (Int, Int) | sha
   red   | "Red"   | (2, 2) | (9, 11)  | (1, 2) | :allowed
   black | "Black" | (3, 3) | (12, 14) | (1, 3) | :required
 }
+
+pub const max_number = 9999
+pub type Number = Int where 1 <= it <= max_number
+
+// Stands for one mountain, such as Red 42.
+pub data Label { level: Grade, number: Number }
+
+pub fn Label.name(self) -> Text { "{@level.title} {@number}" }

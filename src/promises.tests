@@ -46,3 +46,11 @@ pub fn expect_clear_routes(area: Mountain) {
     }
   }
 }
+
+pub fn expect_good_names(area: Mountain) {
+  names = area.places.map(place => place.name)
+    + area.routes.map(route => route.name)
+    + area.patrollers.map(patroller => patroller.name)
+  expect Set.of(names).size == names.size and area.places[village].name == "Village"
+  for name in names { expect 2 <= name.size <= 12 }
+}

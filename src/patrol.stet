@@ -201,7 +201,7 @@ fn first_route(area: Mountain, is_usable: [Bool], from: Size, goal: Size) -> Siz
 }
 
 // Returns how long each place is from the goal, by the Bellman-Ford method.
-fn ticks_to(area: Mountain, is_usable: [Bool], goal: Size) -> List<Int?> {
+pub fn ticks_to(area: Mountain, is_usable: [Bool], goal: Size) -> List<Int?> {
   claim is_settled(area, is_usable, result) and result[goal] is not none
 
   var best = List<Int?>.filled(area.places.size, none)

@@ -1,7 +1,9 @@
 // What a new mountain has to be like, written from the ticket's words and with none of the
 // builder's code.
 import ./chart { Chart }
+import ./evening { play_out }
 import ./mountain { Mountain, Route, village }
+import ./plan { Job, Plan }
 
 fn leads(routes: [Route], from: Size, to: Size) -> Bool {
   var reached: List<Size> = [from], at = 0
@@ -53,4 +55,47 @@ pub fn expect_good_names(area: Mountain) {
     + area.patrollers.map(patroller => patroller.name)
   expect Set.of(names).size == names.size and area.places[village].name == "Village"
   for name in names { expect 2 <= name.size <= 12 }
+}
+
+fn plan_of(lanes: [List<Job>]) -> Plan {
+  var jobs = Plan.new()
+  for lane, listed in lanes {
+    for job in listed { jobs.put(Job { ..job, lane }, jobs.jobs.size) }
+  }
+
+  jobs
+}
+
+// Returns the plans that differ from this one by five minutes in one delay, or by one job moved.
+fn one_edit_from(area: Mountain, jobs: Plan) -> List<Plan> {
+  lanes = List.filled_by(area.patrollers.size, lane => jobs.lane(lane))
+  var plans = List<Plan>()
+  for lane, listed in lanes {
+    for position, job in listed {
+      for step in [-1, 1] {
+        var delayed = copy lanes
+        delayed[lane][position].wait = Size.of(job.wait + step) else continue
+        plans.push(plan_of(delayed))
+      }
+
+      var rest = copy lanes
+      _ = rest[lane].remove(position)
+      for other in 0..rest.size {
+        for gap in 0..=rest[other].size {
+          var moved = copy rest
+          moved[other].insert(gap, job)
+          plans.push(plan_of(moved))
+        }
+      }
+    }
+  }
+
+  plans
+}
+
+pub fn expect_no_cheap_gain(area: Mountain, jobs: Plan) {
+  :won(par) = play_out(area, jobs).verdict else panic("{area.name}'s plan loses")
+  for edited in one_edit_from(area, jobs) {
+    expect not (play_out(area, edited).verdict is :won(score) and score > par)
+  }
 }

@@ -17,3 +17,8 @@ pub type Number = Int where 1 <= it <= max_number
 pub data Label { level: Grade, number: Number }
 
 pub fn Label.name(self) -> Text { "{@level.title} {@number}" }
+
+// After the highest number comes 1.
+pub fn Label.number_after(self, step: Int) -> Number {
+  (@number - 1 + step).floor_mod(max_number) + 1
+}

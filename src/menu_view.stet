@@ -1,6 +1,7 @@
 // The screen on which a mountain is chosen, and its keys.
 import extra/term_ui as ui
 import extra/tui { Style }
+import ./desk { Desk }
 import ./evening { play_out }
 import ./game { Game }
 import ./key_help
@@ -16,6 +17,8 @@ pub fn show(edit state: Game) {
   draw(state)
   if ui.is_pressed(:up) { state.choose_next(-1) }
   if ui.is_pressed(:down) { state.choose_next(1) }
+  if ui.is_pressed(:left) { state.step_number(-1) }
+  if ui.is_pressed(:right) { state.step_number(1) }
   if ui.is_pressed(:enter) { state.screen = :planning }
   if ui.is_pressed(:char('q')) { ui.quit() }
 }
@@ -35,20 +38,30 @@ fn draw(state: Game) {
   })
 
   ui.column(height: :fixed(4), padding: (1, 1), () => ui.text(stage.lesson))
-  key_help.show([("↑↓", "choose"), ("enter", "play"), ("?", "how to play"), ("q", "quit")])
+  var keys: List<(Str, Str)> = [("↑↓", "choose")]
+  if state.label() is not none { keys.push(("←→", "step the number")) }
+  key_help.show(keys + [("enter", "play"), ("?", "how to play"), ("q", "quit")])
 }
 
 fn mountain_list(state: Game) {
   for index, work in state.desks {
-    is_chosen = index == state.chosen
-    best = if work.best is some(score) { "{score}" } else { "" }
-    name = work.stage.area.name.pad_end(19)
-    ui.label(
-      "{if is_chosen { "▸" } else { " " }} {name} {report.stars(work.stars())} {best.pad_start(3)}",
-      style: Style { reverse: is_chosen },
-    )
+    mountain_row(work.stage.area.name, work, index == state.chosen)
+  }
+
+  for label in state.labels {
+    mountain_row(label.name(), state.numbered_desks.get(label), state.label() == label)
   }
 
   ui.label("")
   ui.label("  {state.stars()} of {max_stars * state.desks.size} stars", style: palette.quiet)
+}
+
+// A numbered mountain has no desk until it has been chosen.
+fn mountain_row(name: Str, work: read Desk?, is_chosen: Bool) {
+  best = if work?.best is some(score) { "{score}" } else { "" }
+  stars = report.stars(work?.stars() else 0)
+  ui.label(
+    "{if is_chosen { "▸" } else { " " }} {name.pad_end(19)} {stars} {best.pad_start(3)}",
+    style: Style { reverse: is_chosen },
+  )
 }

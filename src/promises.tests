@@ -2,8 +2,10 @@
 // builder's code.
 import ./chart { Chart }
 import ./evening { play_out }
-import ./mountain { Mountain, Route, village }
+import ./grade { Label }
+import ./mountain { Mountain, Route, clock_time, village }
 import ./plan { Job, Plan }
+import ./puzzle { Puzzle }
 
 fn leads(routes: [Route], from: Size, to: Size) -> Bool {
   var reached: List<Size> = [from], at = 0
@@ -98,4 +100,48 @@ pub fn expect_no_cheap_gain(area: Mountain, jobs: Plan) {
   for edited in one_edit_from(area, jobs) {
     expect not (play_out(area, edited).verdict is :won(score) and score > par)
   }
+}
+
+fn expect_grade(label: Label, area: Mountain) {
+  (patrollers, routes) = (area.patrollers.size, area.routes.size)
+  shadows = area.routes.count(route => route.shadow is not none)
+  links = area.routes.count(route => route.kind is :linking_lift)
+  match label.level {
+    :blue => expect 1 <= patrollers <= 2 and 6 <= routes <= 8 and shadows == 0 and links == 0
+    :red => expect patrollers == 2 and 9 <= routes <= 11 and 1 <= shadows <= 2
+    :black => expect patrollers == 3 and 12 <= routes <= 14 and 1 <= shadows <= 3 and links >= 1
+  }
+}
+
+fn expect_good_timing(stage: Puzzle) {
+  area = stage.area
+  played = play_out(area, stage.known_plan)
+  expect played.verdict == :won(stage.par) and clock_time(area.dusk) <= "16:30"
+  expect played.schedule.shifts.any(shift => area.dusk - shift.end <= 1)
+  for lane in 0..area.patrollers.size { expect stage.known_plan.jobs.any(job => job.lane == lane) }
+  for index, route in area.routes {
+    falls = route.shadow else continue
+    expect route.kind.is_run and area.dusk - falls >= 2
+    expect played.schedule.closings[index] is some(start) and falls - (start + route.ticks) <= 1
+    expect area.routes.count(other => other.shadow == falls) == 1
+  }
+}
+
+// Checks all that the ticket asks of one mountain, short of putting it on a screen.
+pub fn expect_all_kept(label: Label, stage: Puzzle) {
+  area = stage.area
+  expect_grade(label, area)
+  expect_all_joined(area)
+  expect_clear_routes(area)
+  expect_good_names(area)
+  expect area.routes.any(route => route.kind is :gated_run)
+  expect area.routes.any(route => route.kind is :open_run)
+  expect area.places.any(place => stage.lesson.contains(place.name))
+  for index, place in area.places {
+    expect stage.lesson.contains(place.name) == is_far_valley(area, index)
+  }
+
+  for route in 0..area.routes.size { expect area.key(route) is 'a'..='m' | '1'..='9' }
+  expect_good_timing(stage)
+  expect_no_cheap_gain(area, stage.known_plan)
 }

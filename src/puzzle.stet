@@ -5,7 +5,7 @@ import ./plan { Plan }
 
 pub const max_stars = 3
 
-// `lesson` introduces what's new on this mountain.
+// `lesson` introduces what's new on this mountain, or names its far valleys.
 pub type Puzzle {
   pub readonly area: Mountain,
   pub readonly lesson: Text,
@@ -14,9 +14,13 @@ pub type Puzzle {
 }
   claim play_out(@area, @known_plan).verdict == :won(@par)
 
-// The game's puzzles are constants, so a known plan that loses stops the build.
+// The eight puzzles are constants, so a known plan that loses stops the build.
 pub fn Puzzle.new(take area: Mountain, lesson: Str, lanes: [Str]) -> Puzzle {
   known_plan = plan.written(area, lanes)
+  around(area, lesson, known_plan)
+}
+
+pub fn around(take area: Mountain, lesson: Str, take known_plan: Plan) -> Puzzle {
   :won(par) = play_out(area, known_plan).verdict else panic("{area.name}'s known plan loses")
   Puzzle { area, lesson, known_plan, par }
 }

@@ -16,7 +16,7 @@ const least_drop = 20
 // Returns a mountain whose places can all be reached and left, or none if this try came to nothing.
 // It has no names or shadows yet, all of its runs have gates, and its dusk is the latest.
 pub fn invent(edit rng: Rng, level: Grade, route_count: Size, patrollers: Size) -> Mountain? {
-  places = scatter(edit rng, max((route_count + rng.below(2)) / 2, 4))
+  places = scatter(edit rng, roll(edit rng, place_counts(level)))
   var routes = possible_routes(edit rng, places, level)
   if not is_connected(places, routes) { return none }
   thin_out(edit rng, places, edit routes, route_count)
@@ -47,6 +47,12 @@ pub fn invent(edit rng: Rng, level: Grade, route_count: Size, patrollers: Size) 
 pub fn far_valleys(area: Mountain) -> List<Size> {
   runs = area.routes.filter(route => route.kind.is_run)
   apart_from_village(area.places, runs.map(run => (run.to, run.from)))
+}
+
+table place_counts(level: Grade) -> (Int, Int) {
+  :blue  => (4, 5)
+  :red   => (5, 6)
+  :black => (6, 7)
 }
 
 // Spreads the places from west to east, with each on another tier than the one before it.
@@ -88,7 +94,7 @@ fn possible_routes(edit rng: Rng, places: [Place], level: Grade) -> List<Route> 
       }
 
       // Most take five or ten minutes, and only the longest take fifteen.
-      ticks = 1 + (across + drop.abs() + rng.below(80)) / 120
+      ticks = 1 + (across / 2 + drop.abs() + rng.below(120)) / 110
       routes.push(Route { name: "", kind, from, to, ticks })
     }
   }

@@ -2,6 +2,7 @@
 import random
 import extra/tui { Frame }
 import ./evening { Trouble, play_out }
+import ./grade { Grade }
 import ./map_view
 import ./mountain { Mountain, clock_time }
 import ./plan { Job, Plan }
@@ -342,4 +343,42 @@ test "every mountain's par can be reached from the keyboard" {
   }
 
   expect after_typing("{keys}q").contains("24 of 24 stars")
+}
+
+// Returns the menu's chosen row, without the map beside it.
+fn chosen_row(shown: Str) -> Text {
+  row = shown.lines().first_where(line => line.starts_with(" ▸ ")) else panic("no row is chosen")
+  row.char_list()[3..30].map(char => "{char}").join("").words().list().join(" ")
+}
+
+fn to_row(level: Grade) -> Text { down.repeat(8 + Int(level)) }
+
+test "three rows of numbered mountains come after the eight, and their numbers wrap round" {
+  blue = to_row(:blue)
+  expect chosen_row(after_typing(blue)) == "Blue 1 ☆☆☆"
+  expect chosen_row(after_typing("{blue}{left}")) == "Blue 9999 ☆☆☆"
+  back = "{blue}{left}{right}"
+  expect after_typing(back) == after_typing(blue)
+  expect chosen_row(after_typing("{back}{down}")) == "Red 1 ☆☆☆"
+  expect chosen_row(after_typing("{back}{down}{down}")) == "Black 1 ☆☆☆"
+  expect after_typing("{back}{down}{down}{down}{each("", left, right, "#")}") == after_typing("")
+  expect chosen_row(after_typing(up)) == "Black 1 ☆☆☆"
+}
+
+test "n goes to the grade's next number, and each number keeps its own plan and undo" {
+  first = "{to_row(:blue)}\ra+"
+  second = after_typing("{first}n")
+  expect second.starts_with(" Blue 2 ") and second == after_typing("{to_row(:blue)}{right}\r")
+  expect after_typing("{first}nu") == second
+  expect chosen_row(after_typing("{first}nuq")) == "Blue 2 ☆☆☆"
+
+  again = after_typing("{first}nuq{left}\r")
+  expect again.starts_with(" Blue 1 ") and again == after_typing(first)
+  expect lane(again, "Ada").contains("·▸a")
+  expect after_typing("{first}nuq{left}\ru") == after_typing("{to_row(:blue)}\ra")
+}
+
+test "the eight are played as before, and n goes from the last to the first" {
+  expect screen(1, "1b++a").contains("Everyone is home! ★★★  Score 50. That's par.")
+  expect screen(8, "n").starts_with(" Larch Hill ")
 }

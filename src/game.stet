@@ -5,7 +5,7 @@ import ./grade { Grade, Label, Number }
 import ./resort
 
 // The known plan has a desk of its own, so that it leaves the player's plan and score alone.
-pub type Screen = menu | planning | known_plan(Desk)
+pub type Screen = menu | asking_number(digits: Text) | planning | known_plan(Desk)
 
 // The menu has a row for each of the eight `desks`, and below those one for each of the `labels`.
 // A numbered mountain gets its desk when it's first chosen, and keeps it.
@@ -43,6 +43,12 @@ pub fn Game.choose_next(edit self, step: Int) {
 }
 
 // This does nothing on the eight.
+pub fn Game.choose_number(edit self, number: Number) {
+  if @label() is none { return }
+  @labels[@chosen - @desks.size].number = number
+  @set_up_desk()
+}
+
 pub fn Game.step_number(edit self, step: Int) {
   if @label() is some(label) { @choose_number(label.number_after(step)) }
 }
@@ -50,11 +56,6 @@ pub fn Game.step_number(edit self, step: Int) {
 // Goes to the grade's next number, or round the eight.
 pub fn Game.next_mountain(edit self) {
   if @label() is none { @chosen = (@chosen + 1) % @desks.size } else { @step_number(1) }
-}
-
-fn Game.choose_number(edit self, number: Number) {
-  @labels[@chosen - @desks.size].number = number
-  @set_up_desk()
 }
 
 fn Game.set_up_desk(edit self) {

@@ -4,6 +4,7 @@ import extra/tui { Style }
 import ./desk { Desk }
 import ./evening { play_out }
 import ./game { Game }
+import ./grade { Number, max_number }
 import ./key_help
 import ./map_view
 import ./palette
@@ -12,18 +13,50 @@ import ./puzzle { max_stars }
 import ./report
 
 const list_columns = 32
+const max_digits = 4
 
 pub fn show(edit state: Game) {
-  draw(state)
+  draw(state, state.desk().stage.lesson)
+  is_numbered = state.label() is not none
+  var keys: List<(Str, Str)> = [("↑↓", "choose")]
+  if is_numbered { keys.extend([("←→", "number"), ("#", "type a number")]) }
+  key_help.show(keys + [("enter", "play"), ("?", "how to play"), ("q", "quit")])
+
   if ui.is_pressed(:up) { state.choose_next(-1) }
   if ui.is_pressed(:down) { state.choose_next(1) }
   if ui.is_pressed(:left) { state.step_number(-1) }
   if ui.is_pressed(:right) { state.step_number(1) }
+  if is_numbered and ui.is_pressed(:char('#')) { state.screen = :asking_number("") }
   if ui.is_pressed(:enter) { state.screen = :planning }
   if ui.is_pressed(:char('q')) { ui.quit() }
 }
 
-fn draw(state: Game) {
+pub fn ask_for_number(edit state: Game, typed: Str) {
+  draw(state, "Which number, from 1 to {max_number}? {typed}_")
+  key_help.show([("0-9", "type"), ("backspace", "correct"), ("enter", "accept"), ("esc", "cancel")])
+
+  for digit in "0123456789".chars {
+    if ui.is_pressed(:char(digit)) and typed.size < max_digits {
+      state.screen = :asking_number("{typed}{digit}")
+    }
+  }
+
+  if ui.is_pressed(:backspace) and not typed.is_empty() {
+    state.screen = :asking_number(typed[..typed.size - 1])
+  }
+
+  if ui.is_pressed(:enter) {
+    if typed.to_int() is some(value) and Number.of(value) is some(number) {
+      state.choose_number(number)
+    }
+
+    state.screen = :menu
+  }
+
+  if ui.is_pressed(:escape) { state.screen = :menu }
+}
+
+fn draw(state: Game, message: Str) {
   stage = state.desk().stage
   ui.column(padding: (1, 1), () => {
     ui.label("L A S T   C H A I R   D O W N", style: palette.skier, align: :center)
@@ -37,10 +70,7 @@ fn draw(state: Game) {
     )
   })
 
-  ui.column(height: :fixed(4), padding: (1, 1), () => ui.text(stage.lesson))
-  var keys: List<(Str, Str)> = [("↑↓", "choose")]
-  if state.label() is not none { keys.push(("←→", "step the number")) }
-  key_help.show(keys + [("enter", "play"), ("?", "how to play"), ("q", "quit")])
+  ui.column(height: :fixed(4), padding: (1, 1), () => ui.text(message))
 }
 
 fn mountain_list(state: Game) {

@@ -16,6 +16,7 @@ pub fn show(edit state: Game) {
     if ui.is_pressed(:char('?')) { state.is_help_open = true }
     match state.screen {
       :menu => menu_view.show(edit state)
+      :asking_number(digits) => menu_view.ask_for_number(edit state, digits)
       :planning => planning(edit state)
       :known_plan(_) => known_plan(edit state)
     }

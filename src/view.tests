@@ -1,11 +1,13 @@
 // A Session runs the view with no terminal.
 import random
 import extra/tui { Frame }
+import ./builder
 import ./evening { Trouble, play_out }
-import ./grade { Grade }
+import ./grade { Grade, Label }
 import ./map_view
 import ./mountain { Mountain, clock_time }
 import ./plan { Job, Plan }
+import ./puzzle { Puzzle }
 import ./samples
 
 const up = "\x1b[A"
@@ -327,21 +329,23 @@ test "no words are cut short on the smallest screen" {
   expect not shown.replace("a b… 1 2…", "").contains("…")
 }
 
-test "every mountain's par can be reached from the keyboard" {
-  var keys = "\r"
-  for work in Game.new().desks {
-    area = work.stage.area
-    for patroller in 0..area.patrollers.size {
-      for job in work.stage.known_plan.lane(patroller) {
-        keys.add("{area.key(job.route)}{"+".repeat(job.wait)}")
-      }
-
-      keys.add(down)
+// Returns the keys that type in the known plan.
+fn known_keys(stage: Puzzle) -> Text {
+  var keys = ""
+  for patroller in 0..stage.area.patrollers.size {
+    for job in stage.known_plan.lane(patroller) {
+      keys.add("{stage.area.key(job.route)}{"+".repeat(job.wait)}")
     }
 
-    keys.add("n")
+    keys.add(down)
   }
 
+  keys
+}
+
+test "every mountain's par can be reached from the keyboard" {
+  var keys = "\r"
+  for work in Game.new().desks { keys.add("{known_keys(work.stage)}n") }
   expect after_typing("{keys}q").contains("24 of 24 stars")
 }
 
@@ -381,4 +385,97 @@ test "n goes to the grade's next number, and each number keeps its own plan and 
 test "the eight are played as before, and n goes from the last to the first" {
   expect screen(1, "1b++a").contains("Everyone is home! ★★★  Score 50. That's par.")
   expect screen(8, "n").starts_with(" Larch Hill ")
+}
+
+fn to_label(label: Label) -> Text { "{to_row(label.level)}#{label.number}\r" }
+
+test "# asks for a number, which can be corrected or canceled" {
+  typing = "{to_row(:red)}#47\x7f2"
+  expect after_typing(typing).contains("Which number, from 1 to 9999? 42_")
+  shown = after_typing("{typing}\r")
+  expect chosen_row(shown) == "Red 42 ☆☆☆"
+    and shown.contains("Blue 1 ")
+    and shown.contains("Black 1 ")
+  expect shown == after_typing("{to_row(:red)}{right.repeat(41)}")
+  for keys in ["#0\r", "#\r", "#7\x1b", "#\x7f\r", "#00007\r", "#0042\r"] {
+    expect after_typing("{typing}\r{keys}") == shown
+  }
+
+  expect chosen_row(after_typing("{typing}\r#12345\r")) == "Red 1234 ☆☆☆"
+  expect chosen_row(after_typing("{typing}\r#12345\x7f9\r")) == "Red 1239 ☆☆☆"
+}
+
+test "while a number is being asked for, other keys leave it alone" {
+  keys = each("q", "a", "#", "-", up, down, left, right, "?q")
+  expect after_typing("{to_row(:red)}#4{keys}2\r") == after_typing("{to_row(:red)}#42\r")
+}
+
+test "a numbered mountain is played and scored as the eight are, but isn't in their total" {
+  label = Label { level: :red, number: 42 }
+  stage = builder.build(label)
+  opened = "{to_label(label)}\r"
+  shown = after_typing(opened)
+  expect shown.starts_with(" Red 42 ") and shown.contains("par {stage.par} ")
+  expect lane(shown, "Ada") == "▸Ada⌂│" and lane(shown, "Bo") == "Bo⌂│" and not shown.contains("Cy")
+  listed = shown.lines()
+    .filter(line => [" run ", " run‡", " lift ", " link "].any(kind => line.contains(kind)))
+  expect 9 <= listed.size <= 11 and 1 <= listed.count(line => line.contains("◐1")) <= 2
+
+  expect after_typing("{opened}S").contains("Everyone is home! ★★★  Score {stage.par}.")
+  expect after_typing("{opened}Sq") == shown and not shown.contains("★")
+
+  won = "{opened}{known_keys(stage)}"
+  expect after_typing(won).contains("Everyone is home! ★★★  Score {stage.par}. That's par.")
+  expect chosen_row(after_typing("{won}q")) == "Red 42 ★★★ {stage.par}"
+  expect after_typing("{won}q").contains(" 0 of 24 stars")
+  expect after_typing("{won}q{up}").contains("Red 42              ★★★ {stage.par}")
+  expect chosen_row(after_typing("{won}nq")) == "Red 43 ☆☆☆"
+}
+
+test "a number gives the same mountain in any window, whatever was played before" {
+  var first = Game.new(), small = ui.Session.new((80, 24))
+  small.send_keys("{to_row(:black)}{left}\r")
+  shown = render(edit small, edit first)
+
+  var second = Game.new(), large = ui.Session.new((120, 40))
+  large.send_keys("\r1baq{up}{right.repeat(4)}")
+  expect chosen_row(render(edit large, edit second)) == "Black 5 ☆☆☆"
+  large.send_keys("#9999\r\r")
+  expect render(edit large, edit second).starts_with(" Black 9999 ")
+  expect first.desk().stage == second.desk().stage
+  large.resize((80, 24))
+  expect render(edit large, edit second) == shown
+
+  large.send_keys("n")
+  expect render(edit large, edit second).starts_with(" Black 1 ")
+}
+
+test "on Black 7, no one edit of the known plan raises the best score" {
+  label = Label { level: :black, number: 7 }
+  stage = builder.build(label)
+  var state = Game.new(), session = ui.Session.new((80, 24))
+  session.send_keys("{to_label(label)}\r{known_keys(stage)}")
+  _ = render(edit session, edit state)
+  solved = state.desk()
+  expect solved.best == stage.par
+
+  // Each edit is made on a copy of the desk, from each place that the cursor can be.
+  for lane in 0..3 {
+    for passed in 0..=solved.plan.lane(lane).size {
+      var there = copy solved
+      there.change_lane(lane - there.cursor.lane)
+      there.move_cursor(passed - there.cursor.passed)
+      for step in [-1, 1] {
+        var delayed = copy there
+        delayed.change_wait(step)
+        expect delayed.best == stage.par
+      }
+
+      for route in 0..stage.area.routes.size {
+        var moved = copy there
+        moved.place(route)
+        expect moved.best == stage.par
+      }
+    }
+  }
 }

@@ -3,7 +3,7 @@
 A terminal puzzle of closing a mountain's lifts and runs so that no skier is left in the wrong
 valley. You put closing jobs in the lanes of up to three patrollers, and step through the evening to
 see where skiers could still be. There are eight mountains, and the later ones have early shadows
-and linking lifts.
+and linking lifts. After those, the game builds new ones by grade and number.
 
     stet build
     tmp/main
@@ -31,6 +31,25 @@ stars, press `X` to start again and type `1++ba`, which keeps both runs open ten
 | `,` `.`, Space, Enter | Step the clock, play or pause, jump to the first trouble or to dusk |
 | `S` | Show the known winning plan |
 | `n`, `?`, `q` | Next mountain, help, back or quit |
+
+## Numbered mountains
+Below the eight, the menu has a row for each grade, with mountains numbered from 1 to 9999. A grade
+and a number give the same mountain and par everywhere, so you can come back to `Red 42`, or
+challenge a friend to it.
+
+| Grade | Patrollers | Runs and lifts in all | Shadows | Linking lifts |
+|-|-|-|-|-|
+| Blue | 1 or 2 | 6 to 8 | none | none |
+| Red | 2 | 9 to 11 | 1 or 2 | allowed |
+| Black | 3 | 12 to 14 | 1 to 3 | at least one |
+
+On those rows, ← and → step the number, wrapping round. `#` asks for one: type up to four digits,
+with Backspace to correct, Enter to accept and Esc to cancel. Enter then plays the mountain, and
+there `n` goes to the grade's next number.
+
+Each has at least one far valley, from which runs alone don't lead home, and names them in place of
+a lesson. Each keeps its own plan, undo and best score until you quit. Their stars show on their
+rows, and aren't part of the total of 24.
 
 ## What's proved
 These hold for any mountain and any plan, whenever the game gives an answer.

@@ -26,7 +26,8 @@ const keys = [
   (", .", "step the clock back or on"),
   ("space enter", "play or pause; jump to the first trouble, or to dusk"),
   ("S", "show a winning plan, which earns you no stars"),
-  ("n  q", "go to the next mountain; go back"),
+  ("n  q", "go to the next mountain, or the grade's next number; go back"),
+  ("← →  #", "on the menu's Blue, Red or Black row: step its number; type it"),
 ]
 
 pub fn show() {

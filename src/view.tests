@@ -479,3 +479,11 @@ test "on Black 7, no one edit of the known plan raises the best score" {
     }
   }
 }
+
+test "the hints and the help explain the numbered rows" {
+  expect after_typing(to_row(each(Grade.all))).contains("←→ number  # type a number  enter play")
+  expect not after_typing("").contains("number")
+  expect after_typing("{up}#").contains("0-9 type  backspace correct  enter accept  esc cancel")
+  expect after_typing("?").contains("or the grade's next number; go back")
+  expect after_typing("?").contains("Blue, Red or Black row: step its number; type it")
+}

@@ -2,6 +2,7 @@ import colors { ColorSupport }
 import random
 import ./evening { play_out }
 import ./plan
+import ./promises { expect_nothing_hidden }
 import ./resort
 import ./samples
 import ./way_home
@@ -30,27 +31,6 @@ test "patrollers at the map's edge hide neither a run's shadow nor each other" {
   crowded = map(7, ["e", "f", "4"], 5, size: (76, 43))
   expect crowded.contains("A") and crowded.contains("B") and crowded.contains("C")
 }
-
-// Checks that all of the writing is on the map, so that none can be covering any other.
-fn expect_nothing_hidden(size: (Int, Int), area: Mountain, played: Evening, tick: Size) {
-  var frame = Frame.new(size)
-  draw(edit frame, area, played, tick)
-  var rest = frame.text()
-  for place in area.places {
-    expect rest.count(place.name) == 1
-    rest = rest.replace(place.name, "")
-  }
-
-  for route in 0..area.routes.size { expect rest.count("{area.key(route)}") == 1 }
-  for patroller in area.patrollers { expect rest.count(patroller.name.first_bytes(1)) == 1 }
-  expect count_any(rest, "●○!⌂") == area.places.size
-  expect count_any(rest, "←↖↑↗→↘↓↙×") == area.routes.size
-  expect rest.count("‡") == area.routes.count(route => route.kind is :gated_run)
-  expect rest.count("◐") == area.routes.count(route => route.shadow is not none)
-  if played.verdict is :won(_) { expect not rest.contains("!") }
-}
-
-fn count_any(text: Str, marks: Str) -> Int { marks.char_list().sum(mark => text.count("{mark}")) }
 
 test "at any size, all of the writing is on the map, and none covers any other" {
   size = each((45, 14), (105, 30), (200, 14), (45, 50))

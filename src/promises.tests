@@ -1,8 +1,11 @@
 // What a new mountain has to be like, written from the ticket's words and with none of the
 // builder's code.
+import extra/tui { Frame }
 import ./chart { Chart }
-import ./evening { play_out }
+import ./desk { Desk }
+import ./evening { Evening, play_out }
 import ./grade { Label }
+import ./map_view
 import ./mountain { Mountain, Route, clock_time, village }
 import ./plan { Job, Plan }
 import ./puzzle { Puzzle }
@@ -50,6 +53,27 @@ pub fn expect_clear_routes(area: Mountain) {
     }
   }
 }
+
+// Checks that all of the writing is on the map, so that none can be covering any other.
+pub fn expect_nothing_hidden(size: (Int, Int), area: Mountain, played: Evening, tick: Size) {
+  var frame = Frame.new(size)
+  map_view.draw(edit frame, area, played, tick)
+  var rest = frame.text()
+  for place in area.places {
+    expect rest.count(place.name) == 1
+    rest = rest.replace(place.name, "")
+  }
+
+  for route in 0..area.routes.size { expect rest.count("{area.key(route)}") == 1 }
+  for patroller in area.patrollers { expect rest.count(patroller.name.first_bytes(1)) == 1 }
+  expect count_any(rest, "●○!⌂") == area.places.size
+  expect count_any(rest, "←↖↑↗→↘↓↙×") == area.routes.size
+  expect rest.count("‡") == area.routes.count(route => route.kind is :gated_run)
+  expect rest.count("◐") == area.routes.count(route => route.shadow is not none)
+  if played.verdict is :won(_) { expect not rest.contains("!") }
+}
+
+fn count_any(text: Str, marks: Str) -> Int { marks.char_list().sum(mark => text.count("{mark}")) }
 
 pub fn expect_good_names(area: Mountain) {
   names = area.places.map(place => place.name)
@@ -127,7 +151,32 @@ fn expect_good_timing(stage: Puzzle) {
   }
 }
 
-// Checks all that the ticket asks of one mountain, short of putting it on a screen.
+// Types the known plan in a key at a time. No plan on the way may score more than it does.
+fn expect_par_by_hand(stage: Puzzle) {
+  var work = Desk.new(stage)
+  for lane in 0..stage.area.patrollers.size {
+    for job in stage.known_plan.lane(lane) {
+      work.place(stage.area.route_with_key(stage.area.key(job.route)) else panic("it has a key"))
+      for _ in 0..job.wait { work.change_wait(1) }
+    }
+
+    work.change_lane(1)
+  }
+
+  expect work.evening().verdict == :won(stage.par) and work.best == stage.par
+}
+
+fn expect_whole_maps(stage: Puzzle) {
+  area = stage.area
+  played = play_out(area, stage.known_plan)
+  for sheet in smallest_maps(area) {
+    for tick in 0..=area.dusk {
+      expect_nothing_hidden((sheet.columns, sheet.rows), area, played, tick)
+    }
+  }
+}
+
+// Checks all that the ticket asks of one mountain, short of the screen around its map.
 pub fn expect_all_kept(label: Label, stage: Puzzle) {
   area = stage.area
   expect_grade(label, area)
@@ -144,4 +193,6 @@ pub fn expect_all_kept(label: Label, stage: Puzzle) {
   for route in 0..area.routes.size { expect area.key(route) is 'a'..='m' | '1'..='9' }
   expect_good_timing(stage)
   expect_no_cheap_gain(area, stage.known_plan)
+  expect_par_by_hand(stage)
+  expect_whole_maps(stage)
 }

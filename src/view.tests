@@ -2,11 +2,13 @@
 import random
 import extra/tui { Frame }
 import ./builder
+import ./chart { Chart }
 import ./evening { Trouble, play_out }
 import ./grade { Grade, Label }
 import ./map_view
 import ./mountain { Mountain, clock_time }
 import ./plan { Job, Plan }
+import ./promises
 import ./puzzle { Puzzle }
 import ./samples
 
@@ -293,7 +295,7 @@ test "q quits from a window that's too small" {
 test "no keys break the screen, at any size" (choices: List<u8>, wider: u8, taller: u8) {
   set_time_limit(120s)  // It draws a frame for each key.
   var state = Game.new(), session = ui.Session.new((80 + wider / 8, 24 + taller / 16))
-  session.send_keys("{down.repeat(Int(wider) % 8)}\r")
+  session.send_keys("{down.repeat(Int(wider) % 11)}\r")
   _ = render(edit session, edit state)
   for choice in choices {
     events = session.active_events()
@@ -486,4 +488,42 @@ test "the hints and the help explain the numbered rows" {
   expect after_typing("{up}#").contains("0-9 type  backspace correct  enter accept  esc cancel")
   expect after_typing("?").contains("or the grade's next number; go back")
   expect after_typing("?").contains("Blue, Red or Black row: step its number; type it")
+}
+
+// Checks that the map is on the screen whole, with its top left corner at this column and row.
+fn expect_map(shown: Str, corner: (Size, Size), sheet: Chart, area: Mountain, jobs: Plan) {
+  var map = Frame.new((sheet.columns, sheet.rows))
+  map_view.draw(edit map, area, play_out(area, jobs), 0)
+  for row, line in map.text().lines() {
+    cells = shown.lines()[corner.1 + row].pad_end(80).char_list()[corner.0..][..sheet.columns]
+    expect cells == line.pad_end(sheet.columns).char_list()
+  }
+}
+
+test "a numbered mountain shows whole on the smallest screen, and can be won there" (label: Label) {
+  set_time_limit(120s)  // It draws a frame for each key.
+  stage = builder.build(label)
+  area = stage.area
+  maps = promises.smallest_maps(area)
+  menu = after_typing(to_label(label))
+  opened = after_typing("{to_label(label)}\r")
+  expect_map(menu, (32, 4), maps[0], area, Plan.new())
+  expect_map(opened, (0, 1), maps[1], area, Plan.new())
+  for shown in [menu, opened] {
+    expect shown.words().list().join(" ").contains(stage.lesson)
+    expect not shown.replace("a b… 1 2…", "").contains("…")
+  }
+
+  expect opened.starts_with(" {label.name()} ")
+  for index, route in area.routes {
+    entry = opened.lines()[1 + index]
+    expect entry.contains("● {area.key(index)} {route.name} ")
+    if route.shadow is some(falls) {
+      expect entry.ends_with("◐{clock_time(falls)}")
+        and ruler(opened).contains("◐{area.key(index)}")
+    }
+  }
+
+  won = after_typing("{to_label(label)}\r{known_keys(stage)}")
+  expect won.contains("Everyone is home! ★★★  Score {stage.par}. That's par.")
 }

@@ -9,7 +9,7 @@ import ./skiers { Snapshot, can_enter }
 
 const ground_blocks = ["▁", "▂", "▃", "▄", "▅", "▆", "▇"]
 
-// `tracks` has each route's points, and `taken` the cells that have writing in them.
+// `tracks` has each route's points, and `taken` the writing that's in each cell.
 type Scene {
   chart: Chart,
   tracks: List<List<Point>>,
@@ -17,7 +17,7 @@ type Scene {
   percent_of_evening: Int,
   shaded: Set<Cell> = Set(),
   lines: Dots = Dots.new(),
-  taken: Set<Cell> = Set(),
+  taken: Map<Cell, Char> = Map(),
 }
 
 pub fn draw(edit frame: Frame, area: Mountain, played: Evening, tick: Size) {
@@ -191,10 +191,21 @@ fn Scene.name_place(edit self, edit frame: Frame, area: Mountain, place: Size, i
   }
 
   spots.sort_by(
-    spot => cells_of(spot, width).count(each => @lines.at(each.column, each.row) is not none)
+    spot => (
+      @runs_into_a_word(spot, width),
+      cells_of(spot, width).count(each => @lines.at(each.column, each.row) is not none),
+    )
   )
+
   color = if is_stranded { palette.map_trouble } else { palette.map_name }
   @write(edit frame, spots, name, Style { color })
+}
+
+// A name that touched a route's key, or another name, would be read as one word with it.
+fn Scene.runs_into_a_word(self, start: Cell, width: Size) -> Bool {
+  [start.column - 1, start.column + width].any(column => {
+    @taken.get(Cell { ..start, column }) is some('a'..='z' | 'A'..='Z' | '0'..='9')
+  })
 }
 
 fn Scene.mark_patroller(
@@ -228,7 +239,7 @@ fn Scene.write(edit self, edit frame: Frame, spots: [Cell], text: Str, style: St
     cell = Cell { ..start, column: start.column + offset }
     background = if style.reverse { palette.map_ink } else { @background(cell) }
     frame.put(cell.column, cell.row, "{char}", Style { ..style, background })
-    @taken.add(cell)
+    @taken[cell] = char
   }
 }
 

@@ -1,6 +1,8 @@
 import colors { ColorSupport }
 import random
+import ./builder
 import ./evening { play_out }
+import ./grade { Label }
 import ./plan
 import ./promises { expect_nothing_hidden }
 import ./resort
@@ -161,5 +163,12 @@ test "no writing or line is the color of its background, on any color terminal" 
       is_scenery = glyph.char is ' ' | '▁'..='▇'
       expect is_scenery or glyph.style.color != glyph.style.background
     }
+  }
+}
+
+test "a place's name doesn't run into a route's key" {
+  area = builder.build(Label { level: :red, number: 202 }).area
+  for size in [(45, 15), (48, 15)] {
+    expect_nothing_hidden(size, area, play_out(area, plan.Plan.new()), 0)
   }
 }

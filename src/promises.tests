@@ -61,6 +61,8 @@ pub fn expect_nothing_hidden(size: (Int, Int), area: Mountain, played: Evening, 
   var rest = frame.text()
   for place in area.places {
     expect rest.count(place.name) == 1
+    next = rest.cut_text(place.name).1?.char_list().first()
+    expect next is not some('a'..='z' | '0'..='9')
     rest = rest.replace(place.name, "")
   }
 

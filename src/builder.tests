@@ -34,3 +34,36 @@ test "ninety of a grade's first hundred differ in more than names and drawing" {
   outlines = List.filled_by(100, index => outline(build(Label { level, number: index + 1 }).area))
   expect Set.of(outlines).size >= 90
 }
+
+// Writes out all that a player can see of a puzzle.
+fn described(stage: Puzzle) -> Text {
+  area = stage.area
+  places = area.places.map(place => "{place.name} {place.east} {place.height}")
+  routes = area.routes.map(route => {
+    "{route.name} {route.kind.name} {route.from} {route.to} {route.ticks} {route.bend} {route.shadow else 0}"
+  })
+
+  lanes = List.filled_by(area.patrollers.size, lane => {
+    stage.known_plan.lane(lane).map(job => "{".".repeat(job.wait)}{area.key(job.route)}").join("")
+  })
+
+  (places + routes + lanes + ["{area.dusk} {stage.par}"]).join("\n")
+}
+
+fn fingerprint(level: Grade) -> u64 {
+  var hash: u64 = 0
+  for number in [1, 2, 3, 7, 42, 100, 1234, 5000, 9998, 9999] {
+    for byte in described(build(Label { level, number })).bytes { hash = hash *% 31 +% u64(byte) }
+  }
+
+  hash
+}
+
+// Players have these numbers written down. If this fails, mend the builder and not the test.
+test "the mountains are the ones that these numbers have always stood for" {
+  red = build(Label { level: :red, number: 42 })
+  expect red.area.places.map(place => place.name).join(" ") == "Village Fox Beacon Glen Summit Mill"
+  expect red.area.dusk == 15 and red.par == 255
+  expect Grade.all.map(level => fingerprint(level))
+    == [14549831394264948245, 15632786537333587848, 6264277618360372963]
+}

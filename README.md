@@ -92,7 +92,16 @@ These hold for any mountain and any plan, whenever the game gives an answer.
 - The selected job is in the cursor's lane. Delaying it keeps it there, and changes its delay by
   just what was asked, unless that would be below nothing or as long as the evening.
 
-That each mountain's known plan wins, and scores par, is checked when the program is built.
+**Numbered mountains**
+- No win beats par that differs from the known plan only by one job put elsewhere, with its delay,
+  or by one delay made shorter, or five minutes longer. That those edits put the job at the very
+  position that was meant is only tested.
+- Choosing a row or a number leaves every mountain's plan, undo and best score as they were. A
+  numbered mountain that's chosen for the first time is the one built from its grade and number,
+  with no plan and no best score.
+
+That each mountain's known plan wins, and scores par, is checked: for the eight when the program is
+built, and for a numbered one each time that it's made.
 
 ## What's only tested
 - That working out an evening always ends, and that nothing panics.
@@ -105,6 +114,11 @@ That each mountain's known plan wins, and scores par, is checked when the progra
   shows this plan's evening is tested, by reading back the map's marks, the list of jobs, the ruler,
   the lanes and the line's names and time. So is that nothing on the map is hidden, by other writing
   or by the color behind it.
+- That the screen and the keys work on the chosen mountain's plan, and no other's.
+- That building a numbered mountain ends, and all else that NOTES.md says about one, such as its
+  counts, names, map, dusk and shadows. The usual tests try some, and pin what thirty of the numbers
+  stand for. The two scripts in slow/ try all 29,997, and say how to run them. When they were
+  last run, the slowest mountain appeared in 12 ms.
 
 Par is the best score that a search found, so it may be possible to beat it.
 
@@ -113,8 +127,11 @@ Par is the best score that a search found, so it may be possible to beat it.
 |-|-|
 | mountain, plan | A ski area, and the player's jobs |
 | patrol, skiers, way_home, evening | The rules: where patrollers go, where skiers could be, and who wins |
-| the `_rules` files, proofs/ | The terms that the claims about patrollers and verdicts use, and their lemmas |
+| the `_rules` files, proofs/ | The terms that the claims about patrollers, verdicts and par use, and their lemmas |
 | puzzle, resort | The eight mountains, and their known plans |
+| grade, builder, dice | The numbered mountains, and the chance that they're drawn from |
+| terrain, bends, names | A numbered mountain's places and routes |
+| timetable, polish | Its known plan |
 | desk, game | Editing a plan, the clock and the best scores |
 | view, the `_view` files, key_help, report | The screens, their keys and their words |
 | chart, dots, palette | The map's geometry, lines and colors |

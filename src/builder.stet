@@ -22,6 +22,9 @@ const shadow_lead = 2
 data Counts { routes: Size, patrollers: Size, shadows: Size }
 
 pub fn build(label: Label) -> Puzzle {
+  claim polish.no_delay_beats(result.area, result.known_plan, result.par)
+  claim polish.no_move_beats(result.area, result.known_plan, result.par)
+
   level = label.level
   var rng = random.stream(Int(level), label.number)
   counts = Counts {

@@ -17,6 +17,22 @@ pub type Game {
   pub screen: Screen = :menu,
   pub is_help_open: Bool = false,
 } where chosen < desks.size + labels.size
+  // Going from one mountain to another leaves every desk as it was.
+  claim every method except [desk] {
+    @desks == old @desks and every label: Label {
+      if (old @numbered_desks).has(label) {
+        @numbered_desks.get(label) == (old @numbered_desks).get(label)
+      }
+    }
+  }
+
+  // A new desk has its own label's mountain, and nothing from any other.
+  claim every method except [desk] {
+    every label, work in @numbered_desks {
+      (old @numbered_desks).has(label)
+        or (work.stage == builder.build(label) and work.plan.jobs.is_empty() and work.best is none)
+    }
+  }
 
 pub fn Game.new() -> Game {
   Game {

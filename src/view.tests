@@ -110,6 +110,12 @@ test "with every job placed, a skier who is still out comes before a patroller" 
   expect not ruler(screen(1, "1+++ba,")).contains("!")
 }
 
+// Chooses one of the eight, or a numbered mountain.
+fn choose_any(edit rng: random.Rng, edit state: Game) {
+  state.choose_next(rng.below(state.desks.size + state.labels.size))
+  state.choose_number(rng.between(1, 9999))
+}
+
 // Makes a plan on an empty desk, and leaves no job selected, so that the lanes don't scroll.
 fn enter(edit work: Desk, jobs: Plan) {
   for job in jobs.jobs {
@@ -137,7 +143,7 @@ fn partial_plan(edit rng: random.Rng, area: Mountain) -> Plan {
 
 test "with jobs still to place, the line and the ruler say who isn't home at dusk" (seed: u64) {
   var rng = random.new(seed), state = Game.new(), session = ui.Session.new((80, 24))
-  state.choose_next(rng.below(state.desks.size))
+  choose_any(edit rng, edit state)
   state.screen = :planning
   edit work = state.desk()
   enter(edit work, partial_plan(edit rng, work.stage.area))
@@ -176,7 +182,7 @@ fn words_for(area: Mountain, trouble: Trouble) -> Text {
 
 test "the map, the line, the ruler and the list of jobs agree with the evening" (seed: u64) {
   var rng = random.new(seed), state = Game.new(), session = ui.Session.new((80, 24))
-  state.choose_next(rng.below(state.desks.size))
+  choose_any(edit rng, edit state)
   state.screen = :planning
   edit work = state.desk()
   area = work.stage.area

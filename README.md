@@ -117,8 +117,8 @@ built, and for a numbered one each time that it's made.
 - That the screen and the keys work on the chosen mountain's plan, and no other's.
 - That building a numbered mountain ends, and all else that NOTES.md says about one, such as its
   counts, names, map, dusk and shadows. The usual tests try some, and pin what thirty of the numbers
-  stand for. The two scripts in slow/ try all 29,997, and say how to run them. When they were
-  last run, the slowest mountain appeared in 12 ms.
+  stand for. The two scripts in slow/ check and time all 29,997, and say how to run them. When they
+  were last run, the slowest mountain appeared in 12 ms.
 
 Par is the best score that a search found, so it may be possible to beat it.
 

@@ -54,7 +54,7 @@ pub fn near_miss(edit rng: random.Rng, stage: Puzzle) -> Plan {
     match rng.below(4) {
       0 => jobs.remove(job.route)
       1 => jobs.put(Job { ..job, lane: rng.below(stage.area.patrollers.size) }, rng.below(6))
-      else => jobs.put(Job { ..job, wait: rng.below(job.wait + 3) }, position)
+      else => jobs.put(Job { ..job, wait: rng.below(min(job.wait + 3, stage.area.dusk)) }, position)
     }
   }
 

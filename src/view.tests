@@ -141,12 +141,37 @@ fn partial_plan(edit rng: random.Rng, area: Mountain) -> Plan {
   }
 }
 
+// On some numbered mountains, hardly any plan that's drawn from nothing lasts until dusk.
+fn partial_near_miss(edit rng: random.Rng, stage: Puzzle) -> Plan {
+  loop {
+    jobs = samples.near_miss(edit rng, stage)
+    is_partial = jobs.jobs.size < stage.area.routes.size
+    if is_partial and play_out(stage.area, jobs).verdict is :lost(_, :unfinished(_) | :late(_)) {
+      return jobs
+    }
+  }
+}
+
 test "with jobs still to place, the line and the ruler say who isn't home at dusk" (seed: u64) {
-  var rng = random.new(seed), state = Game.new(), session = ui.Session.new((80, 24))
-  choose_any(edit rng, edit state)
+  var rng = random.new(seed), state = Game.new()
+  state.choose_next(rng.below(state.desks.size))
+  partial = partial_plan(edit rng, state.desk().stage.area)
+  expect_told_who_is_out(edit state, partial)
+}
+
+test "they say so on a numbered mountain too" (label: Label, seed: u64) {
+  var rng = random.new(seed), state = Game.new()
+  state.choose_next(state.desks.size + Int(label.level))
+  state.choose_number(label.number)
+  partial = partial_near_miss(edit rng, state.desk().stage)
+  expect_told_who_is_out(edit state, partial)
+}
+
+fn expect_told_who_is_out(edit state: Game, partial: Plan) {
+  var session = ui.Session.new((80, 24))
   state.screen = :planning
   edit work = state.desk()
-  enter(edit work, partial_plan(edit rng, work.stage.area))
+  enter(edit work, partial)
   (area, jobs, played) = (work.stage.area, work.plan.jobs, work.evening())
 
   shown = render(edit session, edit state)

@@ -1,7 +1,10 @@
 # Notes
 
 ## Open questions about the spec
-None.
+- Should a hint remove a different job that's in its way? The ticket puts the known job "in place of
+  what I had", but rule 7 says that I never lose a job that I didn't remove, and the ticket doesn't
+  change that rule. So for now my job stays, with its delay, just after the hinted one. On Larch
+  Hill, `b` and then `H` gives 1 and b, and not 1 alone. If it should go, rule 7 needs an exception.
 
 ## Rules that must always hold
 1. My plan never wins if, at any time, a place that could hold a skier has no way home, and I'm
@@ -20,6 +23,9 @@ None.
 11. The same grade and number always give the same mountain and par, whatever the machine, the window
     or what I played before.
 12. My plan and best score on one mountain never show up on another, or get lost by visiting another.
+13. From an empty plan, on any mountain, pressing `H` in every lane until it changes nothing gives the
+    known plan, and wins at par.
+14. One press of `H` gives away one job at most, and one `u` brings back exactly the plan that I had.
 
 ## Other rules
 - Time goes in ticks of five minutes, from 15:00. Skiers may move at any speed within a tick.
@@ -51,6 +57,10 @@ None.
   Stepping, playing or jumping to the outcome brings the whole evening back.
 - Any win earns one star, nine tenths of par two, and par three. Looking at the known plan earns
   none, and costs none.
+- A hinted job that's already in my plan, in any lane, moves, and takes the known plan's delay.
+- If my lane begins with all of its known jobs and delays, `H` leaves any further jobs there, and
+  the cursor and the clock too. It isn't a step to undo.
+- `H` does nothing in the menu, in the help, or while the known plan is showing.
 
 ### Numbered mountains
 - Blue has 1 or 2 patrollers, 6 to 8 runs and lifts, no shadow and no linking lift. Red has 2

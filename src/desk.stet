@@ -129,6 +129,15 @@ pub fn Desk.change_wait(edit self, step: Int) {
   if 0 <= wait < @stage.area.dusk { @put(Job { ..job, wait }, @cursor.passed - 1) }
 }
 
+// Puts in the known plan's job at the first position where the cursor's lane differs from it. A
+// different job that was there moves along, since only the player may remove one.
+pub fn Desk.hint(edit self) {
+  mine = @plan.lane(@cursor.lane)
+  for position, job in @stage.known_plan.lane(@cursor.lane) {
+    if mine.get(position) != job { return @put(job, position) }
+  }
+}
+
 pub fn Desk.remove(edit self) {
   claim changes_at_most((old self).selected(), old @plan, @plan)
   claim every job: Job {

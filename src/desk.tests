@@ -1,4 +1,9 @@
+import random
+import ./builder
+import ./grade { Label }
+import ./mountain { Mountain }
 import ./resort
+import ./samples
 
 fn with_jobs(stage: Size, keys: Str) -> Desk {
   var work = Desk.new(resort.puzzles[stage])
@@ -95,7 +100,15 @@ test "playing stops at the first trouble, and an edit pauses it" {
 
 type Step = Int where -1 <= it <= 1
 type RouteIndex = Int where 0 <= it <= 5
-type Action = place(RouteIndex) | lane(Step) | move(Step) | reorder(Step) | wait(Step) | remove
+
+type Action =
+  | place(RouteIndex)
+  | lane(Step)
+  | move(Step)
+  | reorder(Step)
+  | wait(Step)
+  | remove
+  | hint
 
 test "edits keep every job that wasn't removed, and undo retraces them" (actions: List<Action>) {
   var work = with_jobs(2, ""), placed = Set<Int>(), history = List<List<Text>>()
@@ -113,6 +126,10 @@ test "edits keep every job that wasn't removed, and undo retraces them" (actions
       :remove => {
         if work.selected() is some(job) { _ = placed.swap_remove(job.route) }
         work.remove()
+      }
+      :hint => {
+        work.hint()
+        if work.selected() is some(job) { placed.add(job.route) }
       }
     }
 
@@ -142,6 +159,7 @@ test "the best score is that of the best win that was ever on the desk" (moves: 
       :change(:reorder(step)) => work.reorder(step)
       :change(:wait(step)) => work.change_wait(step)
       :change(:remove) => work.remove()
+      :change(:hint) => work.hint()
       :undo => work.undo()
       :clear => work.clear()
     }
@@ -159,4 +177,86 @@ test "clearing empties every lane, and can be undone" {
   expect work.lanes() == ["^", ""]
   work.undo()
   expect work.lanes() == ["1a", "2^"]
+}
+
+test "a hint keeps a different job that was in its position, with its delay" {
+  var work = with_jobs(0, "b")
+  work.change_wait(1)
+  work.hint()
+  expect work.lanes() == ["..1^.b"]
+}
+
+test "a hint moves a job that's later in the lane, or in another" {
+  var work = with_jobs(0, "ab1")
+  work.hint()
+  expect work.lanes() == ["..1^ab"]
+
+  work = with_jobs(2, "a2b")
+  work.change_lane(1)
+  work.hint()
+  expect work.lanes() == ["ab", "2^"]
+}
+
+test "a lane that begins with all of its known jobs gets no hint, whatever comes after" {
+  var work = Desk.with_known_plan(resort.puzzles[2])
+  work.change_lane(0)
+  work.press('2')
+  work.move_cursor(-1)
+  work.play_or_pause()
+  before = work
+  work.hint()
+  expect work == before
+}
+
+// The ticket's rule, on lanes that are plain lists. Returns the cursor, or none if there's no hint.
+fn model_hint(edit lanes: List<List<Job>>, lane: Size, known: [Job]) -> Cursor? {
+  if lanes[lane].first_items(known.size) == known { return none }
+  var agreed = 0
+  while lanes[lane].first_items(agreed + 1) == known[..agreed + 1] { agreed += 1 }
+  for edit jobs in lanes { jobs.retain(job => job.route != known[agreed].route) }
+  lanes[lane].insert(agreed, known[agreed])
+  Cursor { lane, passed: agreed + 1 }
+}
+
+fn lanes_of(area: Mountain, jobs: Plan) -> List<List<Job>> {
+  List.filled_by(area.patrollers.size, lane => jobs.lane(lane))
+}
+
+// Takes every hint, with the lanes in any order and the cursor anywhere in them.
+fn expect_hints_lead_to_par(edit rng: random.Rng, stage: Puzzle) {
+  area = stage.area
+  start = match rng.below(3) {
+    0 => Plan.new()
+    1 => samples.near_miss(edit rng, stage)
+    else => samples.any_plan(edit rng, area)
+  }
+
+  var work = Desk { stage: Frozen.of(stage), plan: start }, lanes = lanes_of(area, start)
+  known = lanes_of(area, stage.known_plan)
+  while lanes != known {
+    work.change_lane(rng.below(lanes.size))
+    work.move_cursor(-rng.between(0, work.cursor.passed))
+    before = work
+    work.hint()
+    if model_hint(edit lanes, before.cursor.lane, known[before.cursor.lane]) is some(cursor) {
+      expect lanes_of(area, work.plan) == lanes and work.cursor == cursor
+      var undone = copy work
+      undone.undo()
+      expect (undone.plan, undone.cursor, undone.past) == (before.plan, before.cursor, before.past)
+    } else {
+      expect work == before
+    }
+  }
+
+  expect work.evening().verdict == :won(stage.par)
+}
+
+test "from any plan, hints give one job at a time until it's the known plan" (seed: u64) {
+  var rng = random.new(seed)
+  for stage in resort.puzzles { expect_hints_lead_to_par(edit rng, stage) }
+}
+
+test "they do on a numbered mountain too" (label: Label, seed: u64) {
+  var rng = random.new(seed)
+  expect_hints_lead_to_par(edit rng, builder.build(label))
 }

@@ -168,6 +168,25 @@ fn expect_par_by_hand(stage: Puzzle) {
   expect work.evening().verdict == :won(stage.par) and work.best == stage.par
 }
 
+// From an empty plan, asks for hints in each lane until they change nothing.
+pub fn expect_par_by_hints(stage: Puzzle) {
+  var work = Desk.new(stage), hints = 0
+  for lane in 0..stage.area.patrollers.size {
+    loop {
+      before = work.plan
+      work.hint()
+      if work.plan == before { break }
+      hints += 1
+      expect work.plan.jobs.size == hints
+    }
+
+    expect work.plan.lane(lane) == stage.known_plan.lane(lane)
+    work.change_lane(1)
+  }
+
+  expect work.evening().verdict == :won(stage.par) and work.best == stage.par
+}
+
 fn expect_whole_maps(stage: Puzzle) {
   area = stage.area
   played = play_out(area, stage.known_plan)
@@ -196,5 +215,6 @@ pub fn expect_all_kept(label: Label, stage: Puzzle) {
   expect_good_timing(stage)
   expect_no_cheap_gain(area, stage.known_plan)
   expect_par_by_hand(stage)
+  expect_par_by_hints(stage)
   expect_whole_maps(stage)
 }

@@ -1,5 +1,6 @@
 import ./evening { play_out }
 import ./plan { Plan }
+import ./promises
 
 test "every mountain's known plan wins three stars, and doing nothing loses" {
   for stage in puzzles {
@@ -7,6 +8,10 @@ test "every mountain's known plan wins three stars, and doing nothing loses" {
     expect stage.stars(score) == 3
     expect play_out(stage.area, Plan.new()).verdict is :lost(_, _)
   }
+}
+
+test "hints alone win every mountain at par" {
+  for stage in puzzles { promises.expect_par_by_hints(stage) }
 }
 
 test "closing the way out of the wrong valley too soon strands a skier there" {

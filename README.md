@@ -29,8 +29,15 @@ stars, press `X` to start again and type `1++ba`, which keeps both runs open ten
 | `+` `-` | Delay the job by five minutes more or less |
 | `x`, `X`, `u` | Remove the job, remove them all, undo |
 | `,` `.`, Space, Enter | Step the clock, play or pause, jump to the first trouble or to dusk |
+| `H` | Hint one job, in the lane that has the cursor |
 | `S` | Show the known winning plan |
 | `n`, `?`, `q` | Next mountain, help, back or quit |
+
+`H` finds the first position where your lane has a different job or delay from the known plan's, or
+no job yet. It puts the known job there, with its delay, and selects it. A different job that you had
+there moves along by one. So pressing `H` again and again spells out that patroller's evening, even
+if your own plan wins another way. A hint is an edit like any other: `u` takes it back, and the plan
+still scores and earns stars.
 
 ## Numbered mountains
 Below the eight, the menu has a row for each grade, with mountains numbered from 1 to 9999. A grade

@@ -27,7 +27,7 @@ pub fn show(edit work: Desk) {
     (", .", "step"),
     ("space", "play"),
     ("enter", "outcome"),
-
+    ("H", "hint"),
     ("S", "solution"),
     ("n", "next"),
     ("?", "help"),
@@ -128,6 +128,7 @@ fn handle_edits(edit work: Desk) {
     work.remove()
   }
 
+  if ui.is_pressed(:char('H')) { work.hint() }
   if ui.is_pressed(:char('X')) { work.clear() }
   if ui.is_pressed(:char('u')) { work.undo() }
 }

@@ -26,14 +26,15 @@ const keys = [
   (", .", "step the clock back or on"),
   ("space enter", "play or pause; jump to the first trouble, or to dusk"),
   ("S", "show a winning plan, which earns you no stars"),
+  ("H", "hint: copy one job of that plan, where this lane first differs"),
   ("n  q", "go to the next mountain, or the grade's next number; go back"),
   ("← →  #", "on the menu's Blue, Red or Black row: step its number; type it"),
 ]
 
+// This fills all 24 rows of the smallest screen.
 pub fn show() {
   ui.panel("How to play", height: :fill, padding: (1, 0), () => {
     for (term, meaning) in rules { line(term.pad_end(8), meaning) }
-    ui.label("")
     for (key, action) in keys { line(key.pad_end(13), action) }
   })
 

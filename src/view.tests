@@ -558,3 +558,71 @@ test "a numbered mountain shows whole on the smallest screen, and can be won the
   won = after_typing("{to_label(label)}\r{known_keys(stage)}")
   expect won.contains("Everyone is home! ★★★  Score {stage.par}. That's par.")
 }
+
+// A hinted job is selected, so typing its keys leaves the same screen.
+test "H spells out a patroller's evening, and then isn't a step to undo" {
+  expect screen(1, "H") == screen(1, "1++") and lane(screen(1, "H"), "Ada").contains("··▸1")
+  expect screen(1, "H").contains("No trouble so far. Still to place: a b\n")
+  expect screen(1, "HH") == screen(1, "1++b") and screen(1, "HHH") == screen(1, "1++ba")
+  expect screen(1, "HHH").contains("Everyone is home! ★★★  Score 50. That's par.")
+  expect screen(1, "HHHH") == screen(1, "HHH")
+  expect screen(1, "HHHHu").contains("No trouble so far. Still to place: a\n")
+}
+
+test "a hint mends a delay, and its score stays the best after an undo" {
+  expect screen(1, "1ba").contains("Score 30.")
+  expect screen(1, "1baH") == screen(1, "1++ba{left}{left}")
+  expect screen(1, "1baH").contains("Score 50.")
+  expect screen(1, "1baHu").contains("Score 30.") and screen(1, "1baHu").contains("best 50 ★★★")
+}
+
+test "a hint follows the known plan, even when mine wins another way" {
+  expect screen(1, "1b++a").contains("Score 50.")
+  expect screen(1, "1b++aH")
+    .contains("! 15:35 It's dusk, and a skier could still be on Home Run (a).")
+  expect screen(1, "1b++aHH") == screen(1, "1++ba{left}")
+  expect screen(1, "1b++aHH").contains("Score 50.")
+}
+
+test "a hint is for the lane that has the cursor" {
+  expect screen(3, "{down}H") == screen(3, "{down}2")
+  expect screen(3, "{down}HH") == screen(3, "{down}2b+")
+  expect lane(screen(3, "{down}HH"), "Ada") == "Ada⌂│"
+  expect screen(3, "{down}HH{up}H") == screen(3, "{down}2b+{up}1+")
+}
+
+test "hints win a numbered mountain, and leave the next one alone" {
+  var state = Game.new(), session = ui.Session.new((80, 24))
+  session.send_keys("{to_label(Label { level: :red, number: 42 })}\rHHHHHH{down}HHH")
+  expect render(edit session, edit state).contains("Everyone is home! ★★★  Score 255. That's par.")
+  work = state.desk()
+  lanes = [0, 1].map(lane => work.plan.lane(lane).map(job => "{work.stage.area.key(job.route)}"))
+  expect lanes.map(keys => keys.join("")) == ["4e2d3c", "1ba"]
+
+  session.send_keys("n")
+  expect render(edit session, edit state).starts_with(" Red 43 ")
+  expect state.desk().plan.jobs.is_empty() and state.desk().best is none
+}
+
+test "H does nothing in the menu, the help or the known plan, and h is still a run's key" {
+  chosen = to_label(Label { level: :black, number: 5 })
+  (before, after) = each(("", "\r"), ("#", "\r\r"), ("\r?", "q"), ("\rS", "q"))
+  expect after_typing("{chosen}{before}H") == after_typing("{chosen}{before}")
+  expect after_typing("{chosen}{before}H{after}") == after_typing("{chosen}\r")
+
+  var state = Game.new(), session = ui.Session.new((80, 24))
+  session.send_keys("{chosen}H\rSHqh")
+  _ = render(edit session, edit state)
+  route = state.desk().stage.area.routes.find_where(run => run.name == "Woodcutter")
+  expect state.desk().plan.jobs == [Job { route: route else panic("it has no such run"), lane: 0 }]
+}
+
+// Neither has a column or a row to spare.
+test "the key hints and the help explain H, and show whole on the smallest screen" {
+  expect screen(1, "").lines().last()
+    == " , . step  space play  enter outcome  H hint  S solution  n next  ? help  q menu"
+  rows = after_typing("?").lines()
+  expect rows.any(row => row.contains(" H  ") and row.contains("where this lane first differs"))
+  expect rows[1].contains("Goal") and rows[21].contains("step its number; type it")
+  expect rows[22].starts_with("╰") and rows[23] == " q back"
+}

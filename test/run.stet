@@ -10,6 +10,9 @@ fn main() {
 
   took = game.press("q\x1b[A#9999\r", "▸ Black 9999")
   if took > 500ms { panic("Black 9999 took {took} to appear") }
-  _ = game.press("\rS", "Black 9999: a known winning plan")
+
+  hint_lane = "{"H".repeat(14)}\x1b[B"
+  _ = game.press("\r{hint_lane.repeat(3)}", "That's par.")
+  _ = game.press("S", "Black 9999: a known winning plan")
   game.quit("qqq")
 }

@@ -99,10 +99,16 @@ These hold for any mountain and any plan, whenever the game gives an answer.
 - The selected job is in the cursor's lane. Delaying it keeps it there, and changes its delay by
   just what was asked, unless that would be below nothing or as long as the evening.
 
+**Hints**
+- If the cursor's lane begins with all of its known jobs and delays, a hint changes nothing at all.
+- Otherwise the lane then agrees with the known plan's as far as the first position where they
+  differed, and the job there is selected. Every other job keeps its order, lane and delay, and no
+  other is added.
+- After a hint that changed a patroller's lane, one undo brings back the plan and cursor that you had.
+
 **Numbered mountains**
 - No win beats par that differs from the known plan only by one job put elsewhere, with its delay,
-  or by one delay made shorter, or five minutes longer. That those edits put the job at the very
-  position that was meant is only tested.
+  or by one delay made shorter, or five minutes longer.
 - Choosing a row or a number leaves every mountain's plan, undo and best score as they were. A
   numbered mountain that's chosen for the first time is the one built from its grade and number,
   with no plan and no best score.
@@ -114,7 +120,9 @@ built, and for a numbered one each time that it's made.
 - That working out an evening always ends, and that nothing panics.
 - That patrollers take the quickest way.
 - Which trouble is told when one tick has several, against a plain model of the judge.
-- Where in its lane a job goes, how the cursor moves and which job it selects, the clock and undo.
+- For edits other than hints, where in its lane a job goes, which job is selected, and undo. So are
+  how the cursor moves, that it's always in a patroller's lane, and the clock.
+- That taking every hint ends in the known plan, and wins at par.
 - That every winning edit counts toward the best score, and where the second star begins.
 - That each known plan can be typed in, and all the other keys.
 - All that's drawn. The proofs stop at the evening and the first words of the line. That the screen
@@ -134,7 +142,7 @@ Par is the best score that a search found, so it may be possible to beat it.
 |-|-|
 | mountain, plan | A ski area, and the player's jobs |
 | patrol, skiers, way_home, evening | The rules: where patrollers go, where skiers could be, and who wins |
-| the `_rules` files, proofs/ | The terms that the claims about patrollers, verdicts and par use, and their lemmas |
+| the `_rules` files, proofs/ | The terms that the claims about patrollers, verdicts and par use, and the lemmas |
 | puzzle, resort | The eight mountains, and their known plans |
 | grade, builder, dice | The numbered mountains, and the chance that they're drawn from |
 | terrain, bends, names | A numbered mountain's places and routes |

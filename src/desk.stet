@@ -1,5 +1,7 @@
 // The player's work on one mountain: the plan, the cursor in its lanes, the time that's being
 // looked at, and the best score so far.
+part proofs/desk
+
 import ./evening { Evening, play_out }
 import ./plan { Job, Plan, jobs_except }
 import ./puzzle { Puzzle }
@@ -47,6 +49,13 @@ spec fn changes_only(route: Size, before: Plan, after: Plan) -> Bool {
 
 spec fn changes_at_most(selected: Job?, before: Plan, after: Plan) -> Bool {
   if selected is some(job) { changes_only(job.route, before, after) } else { after == before }
+}
+
+// Both lanes have the same jobs, with the same delays, before this position.
+spec fn agree_before(position: Int, mine: [Job], known: [Job]) -> Bool {
+  position <= mine.size
+    and position <= known.size
+    and every i in 0..position { mine[i] == known[i] }
 }
 
 pub fn Desk.new(stage: Puzzle) -> Desk {
@@ -132,9 +141,32 @@ pub fn Desk.change_wait(edit self, step: Int) {
 // Puts in the known plan's job at the first position where the cursor's lane differs from it. A
 // different job that was there moves along, since only the player may remove one.
 pub fn Desk.hint(edit self) {
+  spec had = (old @plan).lane(old @cursor.lane)
+  spec known = (old @stage).known_plan.lane(old @cursor.lane)
+  claim if agree_before(known.size, had, known) { self == old self }
+  claim every position, job in known {
+    if agree_before(position, had, known) and had.get(position) != job {
+      changes_only(job.route, old @plan, @plan)
+        and agree_before(position + 1, @plan.lane(job.lane), known)
+        and @cursor == Cursor { lane: old @cursor.lane, passed: position + 1 }
+    }
+  }
+
+  claim if self != old self and old @cursor.lane < @stage.area.patrollers.size {
+    @past.last() is some(earlier) and earlier.plan == old @plan and earlier.cursor == old @cursor
+  }
+
   mine = @plan.lane(@cursor.lane)
   for position, job in @stage.known_plan.lane(@cursor.lane) {
-    if mine.get(position) != job { return @put(job, position) }
+    invariant self == old self and agree_before(position, mine, known)
+
+    if mine.get(position) != job {
+      proof agreed_jobs_stay(position, mine, known)
+      @put(job, position)
+      prove agree_before(position + 1, @plan.lane(job.lane), known)
+      prove @plan.lane(job.lane) != mine
+      return
+    }
   }
 }
 
@@ -153,6 +185,10 @@ pub fn Desk.remove(edit self) {
 pub fn Desk.clear(edit self) { @adopt(Plan.new(), Cursor {}) }
 
 pub fn Desk.undo(edit self) {
+  claim if (old @past).last() is some(earlier) {
+    @plan == earlier.plan and @cursor == earlier.cursor
+  }
+
   earlier = @past.pop() else return
   (@plan, @cursor) = (earlier.plan, earlier.cursor)
   @follow_cursor()
@@ -166,7 +202,13 @@ fn Desk.put(edit self, job: Job, position: Size) {
 
 // Every edit ends here. One that leaves the lanes as they were isn't a step to undo.
 fn Desk.adopt(edit self, take changed: Plan, cursor: Cursor) {
-  claim @plan == old changed
+  claim @plan == old changed and @cursor == cursor
+  claim every lane in 0..@stage.area.patrollers.size {
+    if @plan.lane(lane) != (old @plan).lane(lane) {
+      @past.last() is some(earlier) and earlier.plan == old @plan and earlier.cursor == old @cursor
+    }
+  }
+
   claim @best == match play_out(@stage.area, @plan).verdict {
     :won(score) => max(score, (old @best) else score)
     :lost(_, _) => old @best

@@ -1,4 +1,6 @@
 // The player's plan: which patroller closes which route, in what order, and after what wait.
+part proofs/plan
+
 import ./mountain { Mountain }
 
 // A lane is a patroller's position in the mountain's list. The patroller goes to the start of the
@@ -63,13 +65,24 @@ pub fn Plan.put(edit self, job: Job, position: Size) {
     if other.route != job.route { @jobs.has(other) == (old @jobs).has(other) }
   }
 
+  spec others = jobs_except(job.route, (old self).lane(job.lane))
+  claim if position <= others.size {
+    @lane(job.lane) == others[..position] + [job] + others[position..]
+  }
+
   @remove(job.route)
+  proof filter_all(@jobs, other => other.route != job.route)
+  proof removing_goes_by_lane(old @jobs, job.route, job.lane)
+  prove in_lane(job.lane, @jobs) == others
   var at = 0, passed = 0
   while at < @jobs.size and passed < position {
+    invariant passed == in_lane(job.lane, @jobs[..at]).size
+
     if @jobs[at].lane == job.lane { passed += 1 }
     at += 1
   }
 
+  proof inserting_goes_by_lane(@jobs, at, job)
   @jobs.insert(at, job)
 }
 

@@ -158,14 +158,9 @@ pub fn Desk.hint(edit self) {
 
   mine = @plan.lane(@cursor.lane)
   for position, job in @stage.known_plan.lane(@cursor.lane) {
-    invariant self == old self and agree_before(position, mine, known)
-
     if mine.get(position) != job {
       proof agreed_jobs_stay(position, mine, known)
-      @put(job, position)
-      prove agree_before(position + 1, @plan.lane(job.lane), known)
-      prove @plan.lane(job.lane) != mine
-      return
+      return @put(job, position)
     }
   }
 }

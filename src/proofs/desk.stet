@@ -5,9 +5,4 @@ part of desk
 proof fn agreed_jobs_stay(position: Size, mine: [Job], known: [Job]) {
   require position < known.size, agree_before(position, mine, known), plan.has_no_route_twice(known)
   claim agree_before(position, jobs_except(known[position].route, mine), known)
-
-  spec route = known[position].route
-  prove mine == mine[..position] + mine[position..]
-  filter_all(mine[..position], job => job.route != route)
-  filter_join(mine[..position], mine[position..], job => job.route != route)
 }

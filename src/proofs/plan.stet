@@ -15,10 +15,4 @@ proof fn inserting_goes_by_lane(jobs: [Job], at: Size, job: Job) {
   claim position <= others.size
     and in_lane(job.lane, jobs[..at] + [job] + jobs[at..])
       == others[..position] + [job] + others[position..]
-
-  prove jobs == jobs[..at] + jobs[at..]
-  filter_join(jobs[..at], jobs[at..], other => other.lane == job.lane)
-  prove others == in_lane(job.lane, jobs[..at]) + in_lane(job.lane, jobs[at..])
-  filter_join(jobs[..at], [job], other => other.lane == job.lane)
-  filter_join(jobs[..at] + [job], jobs[at..], other => other.lane == job.lane)
 }

@@ -120,8 +120,8 @@ built, and for a numbered one each time that it's made.
 - That working out an evening always ends, and that nothing panics.
 - That patrollers take the quickest way.
 - Which trouble is told when one tick has several, against a plain model of the judge.
-- For edits other than hints, where in its lane a job goes, which job is selected, and undo. So are
-  how the cursor moves, that it's always in a patroller's lane, and the clock.
+- For edits other than hints, where in its lane a job goes, which job is selected, and undo.
+- How the cursor moves, that it's always in a patroller's lane, and the clock.
 - That taking every hint ends in the known plan, and wins at par.
 - That every winning edit counts toward the best score, and where the second star begins.
 - That each known plan can be typed in, and all the other keys.
@@ -133,7 +133,7 @@ built, and for a numbered one each time that it's made.
 - That building a numbered mountain ends, and all else that NOTES.md says about one, such as its
   counts, names, map, dusk and shadows. The usual tests try some, and pin what thirty of the numbers
   stand for. The two scripts in slow/ check and time all 29,997, and say how to run them. When they
-  were last run, the slowest mountain appeared in 12 ms.
+  were last run, the slowest mountain appeared in 14 ms.
 
 Par is the best score that a search found, so it may be possible to beat it.
 

@@ -59,18 +59,19 @@ a lesson. Each keeps its own plan, undo and best score until you quit. Their sta
 rows, and aren't part of the total of 24.
 
 ## What's proved
-These hold for any mountain and any plan, whenever the game gives an answer.
+These hold for any mountain and any plan, whenever the game gives an answer. A tick is one step of
+the clock, which is five minutes.
 
 **Patrollers**
 - Each does their lane's jobs in order, each after its delay, until they're stuck or home with none
   left. The closing times that are judged are exactly the times at which those jobs start.
-- They go from their posts without a jump, take each route from end to end, and never ride a lift
-  after its last chair.
+- They never jump from one place to another. They take each run or lift from end to end, and never
+  ride a lift after its last chair.
 - One is stuck only if every way to their next job, or home, needs a lift whose last chair has left.
 
 **Skiers**
-- They could be anywhere at first, and wherever one could go next is marked too, including a cleared
-  run that they can enter.
+- At first, everywhere is marked as able to hold a skier. After that, anywhere that one could go
+  next is marked, including a cleared run that they can enter.
 - A place is emptied only by a job that starts there. A run or lift is emptied only by its own job,
   and not until that has lasted the route's whole length.
 - Nothing else is marked: no mark could be left out without breaking those rules.
@@ -83,32 +84,32 @@ These hold for any mountain and any plan, whenever the game gives an answer.
 - The trouble that's reported is real, and no earlier tick had any. A run that's said to fill again
   has no gate, and a skier could be at its top. A patroller who is called late is the topmost who
   isn't home by dusk.
-- The line begins "Everyone is home!" just when the verdict is a win. It begins "No trouble so far"
-  only if there are jobs to place, every patroller is home by dusk, and at no tick is a skier
-  stranded or in a shadow, or a swept run filled again.
+- The line under the lanes begins "Everyone is home!" if the plan wins, and only then. It begins "No
+  trouble so far" only if there are jobs to place, every patroller is home by dusk, and at no tick
+  is a skier stranded or in a shadow, or a swept run filled again.
 
 **The score**
 - A win scores the minutes before each run's sweep. So of two wins, one that sweeps no run sooner
   never scores less. More points never earn fewer stars, and it takes par to earn three.
-- Your best score only ever rises, and only to the score of the plan on your desk when that wins.
-  A mountain has stars just when it has a best score, and three just when that has reached par.
+- Your best score only ever rises, and only to the score of your current plan when that wins.
+  A mountain has stars exactly when it has a best score, and three exactly when that's par or more.
 
 **Editing**
 - A plan never has two jobs for one route. Placing, reordering, delaying or removing a job keeps all
   the others, with their order, lanes and delays. Only removing, clearing or undoing can lose one.
-- The selected job is in the cursor's lane. Delaying it keeps it there, and changes its delay by
-  just what was asked, unless that would be below nothing or as long as the evening.
+- The selected job is in the cursor's lane. Delaying it keeps it in that lane, and changes its delay
+  by just what was asked, unless the delay would be negative or as long as the evening.
 
 **Hints**
 - If the cursor's lane begins with all of its known jobs and delays, a hint changes nothing at all.
-- Otherwise the lane then agrees with the known plan's as far as the first position where they
-  differed, and the job there is selected. Every other job keeps its order, lane and delay, and no
-  other is added.
-- After a hint that changed a patroller's lane, one undo brings back the plan and cursor that you had.
+- Otherwise it puts the known job and delay at the first position that differed, and moves the
+  cursor there. Every other job keeps its order, lane and delay, and no other is added.
+- After a hint that changed a lane, one undo brings back the plan and cursor that you had.
 
 **Numbered mountains**
-- No win beats par that differs from the known plan only by one job put elsewhere, with its delay,
-  or by one delay made shorter, or five minutes longer.
+- You can't beat par by one edit of the known plan: moving a job with its delay, shortening a delay,
+  or adding five minutes to one. It's proved that none of the edits that the game tries beats par.
+  That it makes each of those edits correctly is only tested.
 - Choosing a row or a number leaves every mountain's plan, undo and best score as they were. A
   numbered mountain that's chosen for the first time is the one built from its grade and number,
   with no plan and no best score.
@@ -120,8 +121,9 @@ built, and for a numbered one each time that it's made.
 - That working out an evening always ends, and that nothing panics.
 - That patrollers take the quickest way.
 - Which trouble is told when one tick has several, against a plain model of the judge.
-- For edits other than hints, where in its lane a job goes, which job is selected, and undo.
-- How the cursor moves, that it's always in a patroller's lane, and the clock.
+- For edits other than hints, where in its lane a job goes, and undo.
+- That the selected job is the one at the cursor, even after a hint.
+- How keys other than `H` move the cursor, that it's always in a patroller's lane, and the clock.
 - That taking every hint ends in the known plan, and wins at par.
 - That every winning edit counts toward the best score, and where the second star begins.
 - That each known plan can be typed in, and all the other keys.
@@ -135,7 +137,7 @@ built, and for a numbered one each time that it's made.
   stand for. The two scripts in slow/ check and time all 29,997, and say how to run them. When they
   were last run, the slowest mountain appeared in 14 ms.
 
-Par is the best score that a search found, so it may be possible to beat it.
+Par is the best score that a search found. On numbered mountains, a cleverer plan often beats it.
 
 ## The code, in src/
 | Files | What they have |

@@ -1,5 +1,42 @@
 # Reviews
 
+## 2027-01-09, at 2fc208d
+No bug was found. This review looked where the one below didn't: at the map, the lanes and the
+terminal.
+
+### For the owner to decide
+No rule clearly forbids these, but a player could mind. The earlier three are still open.
+
+1. **Alt-q on a mountain quits at once, and loses the session.** On Larch Hill, type `1++ba`, and
+   then Alt-q. It counts as Esc and then `q`, so a single key now does what `qq` does in question 1
+   below. Alt with another letter only goes to the menu.
+2. **In a tall or very wide window, a route can be drawn through a place that it doesn't visit.** At
+   80 by 60, run a on Red 12 goes from Fox to the Village, but is drawn through Lynx's mark, where
+   run c really ends. Only the map says where a route goes. Of the eight and each grade's first
+   thousand, the map's geometry does this on 199 at 80 by 60, 27 at 200 by 24, and 3 each at 80 by 40
+   and 160 by 24. It does on none at eight other sizes, such as 120 by 30 and 200 by 50. NOTES.md
+   promises this only at 80 by 24. Should it hold in any window?
+3. **Backspace does nothing on a terminal that sends Ctrl-H for it,** even after `stty erase ^H`. On
+   the Black row, `#47`, Ctrl-H, `2`, Enter gives Black 472, and not Black 42. The usual code for
+   Backspace works.
+4. **The delay of a job that's never reached isn't shown.** On Larch Hill, `1ab` leaves Ada stuck
+   before b. `+++` then changes nothing on the screen, but after `[` she waits fifteen minutes for b.
+5. **On Black 742 at 80 by 24, run e has no line.** Its label covers all of it, between Beacon and
+   Chapel. No other mountain has a route like that at this size.
+
+### What was tried
+- The built program's map, lanes and ruler, against a separate model: 16,960 screens in 288 games,
+  at every tick of random plans and of near misses, in windows from 80 by 24 to 200 by 60. Each
+  place's mark, shut route, leg of a lane and time on the ruler agreed. Each patroller was drawn
+  within three columns or a row of where they were, and every game ended cleanly.
+- The opening map of all 30,005 mountains at 80 by 24. No name is nearer to another place than to its
+  own, each route's label is on its route, no run's arrow points up and no lift's down. Every lesson
+  fits, and no two mountains are the same.
+- Ctrl-Z during playback, then a resize and `fg`. Closing the terminal. NO_COLOR, LANG=C, and a TERM
+  of dumb, vt100, linux or nothing. Function, keypad and control keys, and unknown options.
+- Playback keeps a steady beat and stops at dusk, and an idle game uses no processor time. A step of
+  the clock takes 1 ms at 80 by 24, and 19 ms at 480 by 135.
+
 ## 2027-01-09, at 63211e6
 No bug was found.
 

@@ -1,10 +1,7 @@
 # Notes
 
 ## Open questions about the spec
-- Should a hint remove a different job that's in its way? The ticket puts the known job "in place of
-  what I had", but rule 7 says that I never lose a job that I didn't remove, and the ticket doesn't
-  change that rule. So for now my job stays, with its delay, just after the hinted one. On Larch
-  Hill, `b` and then `H` gives 1 and b, and not 1 alone. If it should go, rule 7 needs an exception.
+None.
 
 ## Rules that must always hold
 1. My plan never wins if, at any time, a place that could hold a skier has no way home, and I'm
@@ -55,6 +52,7 @@
   and has no `!` on the ruler.
 - The lanes scroll to keep a selected job in sight, even if that takes the ruler off the screen.
   Stepping, playing or jumping to the outcome brings the whole evening back.
+- A route's label may cover the whole of its line, if that's very short.
 - Any win earns one star, nine tenths of par two, and par three. Looking at the known plan earns
   none, and costs none.
 - A hinted job that's already in my plan, in any lane, moves, and takes the known plan's delay.

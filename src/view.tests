@@ -323,6 +323,65 @@ test "q quits from a window that's too small" {
   expect session.has_quit()
 }
 
+const question = "Quit, and lose your plans and stars?"
+
+// A game that goes on from one batch of keys to the next, which it reads as main does.
+type Sitting { state: Game = Game.new(), session: ui.Session = ui.Session.new((80, 24)) }
+
+fn Sitting.press(edit self, keys: Str) -> Text {
+  @session.send_keys(keys, uses_alt: false)
+  render(edit @session, edit @state)
+}
+
+fn Sitting.resize(edit self, size: (Int, Int)) -> Text {
+  @session.resize(size)
+  @press("")
+}
+
+test "q asks before it loses my plans and stars, and only y quits" {
+  var game = Sitting {}
+  asked = game.press("\r1++baqq")
+  expect not game.session.has_quit()
+  expect asked.contains(question) and asked.contains("y quit  n q esc go back")
+  expect game.press("x\r?Y {down}") == asked
+  expect game.press(each("n", "q", "\x1b")).contains("3 of 24 stars")
+  expect game.press("\r").contains("Score 50.")
+  expect game.press("qq") == asked and not game.session.has_quit()
+  _ = game.press("y")
+  expect game.session.has_quit()
+}
+
+test "Alt-q asks too, and holding q down never quits" {
+  var game = Sitting {}
+  expect game.press("\r1++ba\x1bq").contains(question)
+  expect game.press("q".repeat(10)).contains(question) and not game.session.has_quit()
+}
+
+test "q quits at once if I only looked" {
+  var game = Sitting {}
+  _ = game.press(each("", "\rSqq", "{up}{left}\rnq"))
+  expect not game.session.has_quit()
+  _ = game.press("q")
+  expect game.session.has_quit()
+}
+
+test "q asks about a mountain that I've left, a step to undo, or a best score alone" {
+  red = to_label(Label { level: :red, number: 42 })
+  var game = Sitting {}
+  expect game.press("{each("{red}\r4n", "\r1X", "\r1bauuu")}qq").contains(question)
+  expect not game.session.has_quit()
+}
+
+test "q asks in a window that's too small, and going back loses nothing" {
+  var game = Sitting {}
+  planned = game.press("\r1++ba")
+  request = game.resize((70, 20))
+  asked = game.press("q")
+  expect asked.contains(question) and asked.contains("y quit  n q esc go back")
+  expect game.press("\x1b") == request and request.contains("at least 80 by 24")
+  expect game.resize((80, 24)) == planned and planned.contains("Score 50.")
+}
+
 test "no keys break the screen, at any size" (choices: List<u8>, wider: u8, taller: u8) {
   set_time_limit(120s)  // It draws a frame for each key.
   var state = Game.new(), session = ui.Session.new((80 + wider / 8, 24 + taller / 16))

@@ -78,6 +78,10 @@ pub fn Desk.stars(self) -> Size {
   if @best is some(score) { @stage.stars(score) } else { 0 }
 }
 
+pub fn Desk.has_something_to_lose(self) -> Bool {
+  not @plan.jobs.is_empty() or @best is not none or not @past.is_empty()
+}
+
 pub fn Desk.selected(self) -> Job? {
   claim (result is none) == (@cursor.passed == 0)
   claim if result is some(job) { @plan.jobs.has(job) and job.lane == @cursor.lane }

@@ -16,6 +16,7 @@ pub type Game {
   pub readonly chosen: Size = 0,
   pub screen: Screen = :menu,
   pub is_help_open: Bool = false,
+  pub is_asking_to_quit: Bool = false,
 } where chosen < desks.size + labels.size
   // Going from one mountain to another leaves every desk as it was.
   claim every method except [desk] {
@@ -81,3 +82,8 @@ fn Game.set_up_desk(edit self) {
 
 // Only the eight count.
 pub fn Game.stars(self) -> Int { @desks.sum(work => work.stars()) }
+
+pub fn Game.has_something_to_lose(self) -> Bool {
+  @desks.any(work => work.has_something_to_lose())
+    or @numbered_desks.any((_, work) => work.has_something_to_lose())
+}

@@ -10,6 +10,12 @@ const min_columns = 80
 const min_rows = 24
 
 pub fn show(edit state: Game) {
+  // Nothing is saved, so no screen may end the game by itself while the player has work in it.
+  claim before ui.quit() {
+    not (old state).has_something_to_lose()
+      or ((old state).is_asking_to_quit and ui.is_pressed(key: :char('y')) returned true)
+  }
+
   ui.with_size((columns, rows) => {
     if columns < min_columns or rows < min_rows { return ask_for_room() }
     if state.is_help_open { return help(edit state) }

@@ -382,6 +382,50 @@ test "q asks in a window that's too small, and going back loses nothing" {
   expect game.resize((80, 24)) == planned and planned.contains("Score 50.")
 }
 
+// Undo is tried on a copy, to see whether it would bring anything back.
+fn has_work(state: Game) -> Bool {
+  (state.desks + state.numbered_desks.values()).any(work => {
+    var undone = copy work
+    undone.undo()
+    work.plan.jobs.size + undone.plan.jobs.size > 0 or work.stars() > 0
+  })
+}
+
+test "whatever I do, q asks just when I have work to lose, and only y then quits" (seed: u64) {
+  set_time_limit(120s)  // It draws a frame for each key.
+  keys = "qqqqqq\x1b\r\ryn1aHuuXS? ".char_list().map(key => "{key}") + [up, left]
+  var rng = random.new(seed), game = Sitting {}
+  var shown = game.press("{down.repeat(rng.below(11))}\r"), before_asking = game.state
+  for _ in 0..60 {
+    if game.session.has_quit() {
+      game = Sitting {}
+      shown = game.press("{down.repeat(rng.below(11))}\r{keys[rng.below(keys.size)]}")
+    }
+
+    was_asking = shown.contains(question)
+    if rng.below(12) == 0 {
+      shown = game.resize([(80, 24), (100, 30), (70, 20)][rng.below(3)])
+      expect shown.contains(question) == was_asking
+      continue
+    }
+
+    key = keys[rng.below(keys.size)]
+    if was_asking {
+      game.session.advance(1s)
+      shown = game.press(key)
+      expect game.session.has_quit() == (key == "y")
+      expect shown.contains(question) == (key is not "n" | "q" | "\x1b")
+      expect shown.contains(question) or game.state == before_asking
+    } else {
+      would_quit = key == "q" and (shown.contains("q quit") or shown.contains("q to quit"))
+      before_asking = game.state
+      shown = game.press(key)
+      expect game.session.has_quit() == (would_quit and not has_work(before_asking))
+      expect shown.contains(question) == (would_quit and has_work(before_asking))
+    }
+  }
+}
+
 test "no keys break the screen, at any size" (choices: List<u8>, wider: u8, taller: u8) {
   set_time_limit(120s)  // It draws a frame for each key.
   var state = Game.new(), session = ui.Session.new((80 + wider / 8, 24 + taller / 16))

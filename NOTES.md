@@ -23,12 +23,16 @@ None.
 13. From an empty plan, on any mountain, pressing `H` in every lane until it changes nothing gives the
     known plan, and wins at par.
 14. One press of `H` gives away one job at most, and one `u` brings back exactly the plan that I had.
+15. While I have something to lose, no key quits the game but Ctrl-C, or `y` in answer to the
+    question.
 
 ## Other rules
 - Time goes in ticks of five minutes, from 15:00. Skiers may move at any speed within a tick.
 - Only some runs have a gate, which the sweep shuts.
 - A run is open, and scores, until its sweep, whatever the lifts do.
 - Nothing is saved at quitting. Each mountain keeps its own plan, undo and best score until then.
+- The question about quitting has the screen to itself, and stays there if the window is resized.
+  Playback waits meanwhile. Ctrl-Z still suspends the game.
 - The village could always send out more skiers, by any lift that's still open there.
 - A run or lift has one job at most, since sweeping twice never helps. So a run that fills again
   loses the plan at once. Pressing the key of a job that's placed moves it, with its delay.

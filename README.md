@@ -39,6 +39,10 @@ there moves along by one. So pressing `H` again and again spells out that patrol
 if your own plan wins another way. A hint is an edit like any other: `u` takes it back, and the plan
 still scores and earns stars.
 
+Nothing is saved. So if any mountain has a job, a best score or a step to undo, a `q` that would quit
+first asks "Quit, and lose your plans and stars?" `y` quits, and `n`, `q` or Esc goes back with
+nothing changed. Ctrl-C and signals never ask.
+
 ## Numbered mountains
 Below the eight, the menu has a row for each grade, with mountains numbered from 1 to 9999. A grade
 and a number give the same mountain and par everywhere, so you can come back to `Red 42`, or
@@ -114,6 +118,10 @@ the clock, which is five minutes.
   numbered mountain that's chosen for the first time is the one built from its grade and number,
   with no plan and no best score.
 
+**Quitting**
+- While any mountain has a job, a best score or a step to undo, no screen quits the game, except at
+  a `y` while the question is being asked.
+
 That each mountain's known plan wins, and scores par, is checked: for the eight when the program is
 built, and for a numbered one each time that it's made.
 
@@ -127,6 +135,8 @@ built, and for a numbered one each time that it's made.
 - That taking every hint ends in the known plan, and wins at par.
 - That every winning edit counts toward the best score, and where the second star begins.
 - That each known plan can be typed in, and all the other keys.
+- That `q` asks just when there's something to lose, that going back changes nothing, and that
+  Ctrl-C and signals end the game without asking.
 - All that's drawn. The proofs stop at the evening and the first words of the line. That the screen
   shows this plan's evening is tested, by reading back the map's marks, the list of jobs, the ruler,
   the lanes and the line's names and time. So is that nothing on the map is hidden, by other writing

@@ -3,12 +3,14 @@ import extra/term_ui as ui
 import extra/tui { Run }
 import ./palette
 
-pub fn show(keys: [(Str, Str)]) {
-  var runs = List<Run>()
+pub fn show(keys: [(Str, Str)]) { ui.styled_text(runs(keys), wraps: false) }
+
+pub fn runs(keys: [(Str, Str)]) -> List<Run> {
+  var row = List<Run>()
   for (key, action) in keys {
-    runs.push(Run { text: " {key}", style: palette.key })
-    runs.push(Run { text: " {action} ", style: palette.quiet })
+    row.push(Run { text: " {key}", style: palette.key })
+    row.push(Run { text: " {action} ", style: palette.quiet })
   }
 
-  ui.styled_text(runs, wraps: false)
+  row
 }

@@ -22,7 +22,26 @@ test "Esc goes back to the menu, and a key that's right behind it still counts" 
   run_as_written()
   Stdin.after(1s, "\r1ba")
   Stdin.after(2s, "\x1bq")
+  Stdin.after(3s, "y")
   expect main() == 0 and Stdout.out.contains("Everyone is home!")
+  expect Stdout.out.contains("Quit, and lose")
+}
+
+test "Ctrl-C never asks, and is the only other key that ends a game with work in it" {
+  run_as_written()
+  Stdin.after(1s, "\r1++ba{each("", "\x1bq", "\x1bq{"q".repeat(10)}")}")
+  Stdin.after(2s, "\x04\x11\x1c")  // Ctrl-D, Ctrl-Q and Ctrl-\
+  Stdin.after(3s, "\x03")
+  started = Clock.monotonic()
+  expect main() == 130 and Clock.monotonic() - started >= 3s
+}
+
+test "a signal never asks" {
+  run_as_written()
+  Stdin.after(1s, "\r1++ba{each("", "qq")}")
+  Signals.after(2s, :term)
+  _ = main()
+  expect Terminal.mode is :normal and Signals.exit_signal == :term
 }
 
 test "Ctrl-C isn't a success" {

@@ -10,6 +10,7 @@ import ./map_view
 import ./palette
 import ./plan { Plan }
 import ./puzzle { max_stars }
+import ./quit_view
 import ./report
 
 const list_columns = 32
@@ -28,7 +29,7 @@ pub fn show(edit state: Game) {
   if ui.is_pressed(:right) { state.step_number(1) }
   if is_numbered and ui.is_pressed(:char('#')) { state.screen = :asking_number("") }
   if ui.is_pressed(:enter) { state.screen = :planning }
-  if ui.is_pressed(:char('q')) { ui.quit() }
+  if ui.is_pressed(:char('q')) { quit_view.quit_or_ask(edit state) }
 }
 
 pub fn ask_for_number(edit state: Game, typed: Str) {

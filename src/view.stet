@@ -5,6 +5,7 @@ import ./desk_view
 import ./game { Game }
 import ./help_view
 import ./menu_view
+import ./quit_view
 
 const min_columns = 80
 const min_rows = 24
@@ -16,8 +17,9 @@ pub fn show(edit state: Game) {
       or ((old state).is_asking_to_quit and ui.is_pressed(key: :char('y')) returned true)
   }
 
+  if state.is_asking_to_quit { return quit_view.show(edit state) }
   ui.with_size((columns, rows) => {
-    if columns < min_columns or rows < min_rows { return ask_for_room() }
+    if columns < min_columns or rows < min_rows { return ask_for_room(edit state) }
     if state.is_help_open { return help(edit state) }
     if ui.is_pressed(:char('?')) { state.is_help_open = true }
     match state.screen {
@@ -29,9 +31,9 @@ pub fn show(edit state: Game) {
   })
 }
 
-fn ask_for_room() {
+fn ask_for_room(edit state: Game) {
   ui.text("Please make the window at least {min_columns} by {min_rows}, or press q to quit.")
-  if ui.is_pressed(:char('q')) { ui.quit() }
+  if ui.is_pressed(:char('q')) { quit_view.quit_or_ask(edit state) }
 }
 
 fn help(edit state: Game) {

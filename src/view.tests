@@ -382,6 +382,13 @@ test "q asks in a window that's too small, and going back loses nothing" {
   expect game.resize((80, 24)) == planned and planned.contains("Score 50.")
 }
 
+test "the question and its keys wrap to fit a tiny window" {
+  var game = Sitting {}
+  _ = game.press("\r1")
+  _ = game.resize(each((40, 2), (20, 4), (10, 8)))
+  expect game.press("q").words().list().join(" ") == "{question} y quit n q esc go back"
+}
+
 // Undo is tried on a copy, to see whether it would bring anything back.
 fn has_work(state: Game) -> Bool {
   (state.desks + state.numbered_desks.values()).any(work => {

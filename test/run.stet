@@ -14,5 +14,6 @@ fn main() {
   hint_lane = "{"H".repeat(14)}\x1b[B"
   _ = game.press("\r{hint_lane.repeat(3)}", "That's par.")
   _ = game.press("S", "Black 9999: a known winning plan")
-  game.quit("qqq")
+  _ = game.press("qqq", "Quit, and lose your plans and stars?")
+  game.quit("y")
 }

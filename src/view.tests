@@ -593,6 +593,22 @@ test "a number gives the same mountain in any window, whatever was played before
   expect render(edit large, edit second).starts_with(" Black 1 ")
 }
 
+test "on Red 12 in a tall window, run a passes clear of Lynx, where run c ends" {
+  var game = Sitting {}
+  _ = game.press("{to_label(Label { level: :red, number: 12 })}\r")
+  shown = game.resize((80, 60))
+  expect shown.contains("par 315  dusk 16:20")
+
+  (area, sheet) = (game.state.desk().stage.area, Chart { columns: 45, rows: 51 })
+  expect_map(shown, (0, 1), sheet, area, Plan.new())
+  for (key, names) in [('a', "Village Fox"), ('c', "Fox Lynx")] {
+    route = area.routes[area.route_with_key(key) else panic("there's no such run")]
+    cells = sheet.track(area, route).map(point => point.cell())
+    touched = area.places.filter(place => cells.has(sheet.point(place).cell()))
+    expect touched.map(place => place.name).join(" ") == names
+  }
+}
+
 test "on Black 7, no one edit of the known plan raises the best score" {
   label = Label { level: :black, number: 7 }
   stage = builder.build(label)

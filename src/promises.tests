@@ -1,7 +1,7 @@
 // What a new mountain has to be like, written from the ticket's words and with none of the
 // builder's code.
 import extra/tui { Frame }
-import ./chart { Chart }
+import ./chart { Cell, Chart }
 import ./desk { Desk }
 import ./evening { Evening, play_out }
 import ./grade { Label }
@@ -46,12 +46,36 @@ pub fn expect_clear_routes(area: Mountain) {
       drop = marks[route.to].row - marks[route.from].row
       if route.kind.is_run { expect drop > 0 }
       if route.kind is :lift { expect drop < 0 }
-      cells = sheet.track(area, route).map(point => point.cell())
-      for place, mark in marks {
-        expect cells.has(mark) == (place == route.from or place == route.to)
-      }
+    }
+
+    expect_no_mark_crossed(area, sheet)
+  }
+
+  tall_or_wide = [(45, 30), (45, 51), (45, 200), (125, 14), (165, 16), (500, 14), (165, 50)]
+  for (columns, rows) in tall_or_wide { expect_no_mark_crossed(area, Chart { columns, rows }) }
+}
+
+// Each route meets the marks of its own ends, and no others, even between two of its points.
+pub fn expect_no_mark_crossed(area: Mountain, sheet: Chart) {
+  for route in area.routes {
+    cells = sheet.track(area, route).map(point => point.cell())
+    for index, place in area.places {
+      is_end = index == route.from or index == route.to
+      expect passes_over(cells, sheet.point(place).cell()) == is_end
     }
   }
+}
+
+fn passes_over(cells: [Cell], mark: Cell) -> Bool {
+  for step in 1..cells.size {
+    (from, to) = (cells[step - 1], cells[step])
+    if min(from.column, to.column) <= mark.column <= max(from.column, to.column)
+        and min(from.row, to.row) <= mark.row <= max(from.row, to.row) {
+      return true
+    }
+  }
+
+  false
 }
 
 // Checks that all of the writing is on the map, so that none can be covering any other.

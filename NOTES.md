@@ -25,6 +25,8 @@ None.
 14. One press of `H` gives away one job at most, and one `u` brings back exactly the plan that I had.
 15. While I have something to lose, no key quits the game but Ctrl-C, or `y` in answer to the
     question.
+16. Whatever the window's size, a mountain's map never draws a route through the mark of a place
+    that isn't one of its ends.
 
 ## Other rules
 - Time goes in ticks of five minutes, from 15:00. Skiers may move at any speed within a tick.
@@ -74,8 +76,8 @@ None.
 - There's a far valley, which is a place from which runs alone don't lead home. All such places are
   named in place of a lesson.
 - No name is used twice on a mountain.
-- At 80 by 24, every name and mark shows whole, and no route is drawn through the mark of a place
-  that isn't one of its ends. So no two shadows fall at once, as they'd share a spot on the ruler.
+- At 80 by 24, every name and mark shows whole. So no two shadows fall at once, as they'd share a
+  spot on the ruler.
 - Every patroller has a job in the known plan, and the last gets home at most five minutes before
   dusk. Dusk is 16:30 at the latest.
 - A shadow falls at least ten minutes before dusk, and at most five minutes after the known plan's

@@ -141,6 +141,7 @@ built, and for a numbered one each time that it's made.
   shows this plan's evening is tested, by reading back the map's marks, the list of jobs, the ruler,
   the lanes and the line's names and time. So is that nothing on the map is hidden, by other writing
   or by the color behind it.
+- That no route is drawn through the mark of a place that isn't one of its ends, in any window.
 - That the screen and the keys work on the chosen mountain's plan, and no other's.
 - That building a numbered mountain ends, and all else that NOTES.md says about one, such as its
   counts, names, map, dusk and shadows. The usual tests try some, and pin what thirty of the numbers

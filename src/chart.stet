@@ -12,6 +12,10 @@ const turn_length = 13.0
 const turn_width = 1.2
 const ridge_height = 5.5
 
+// The maps at 80 by 24 are between these many times as wide as they're high, margins aside.
+const least_aspect = 1.6
+const most_aspect = 2.0
+
 pub data Cell { column: Int, row: Int }
 
 // A position in dots, which are roughly square.
@@ -33,19 +37,37 @@ pub fn Cell.dots_from(self, other: Cell) -> Int {
 }
 
 pub fn Chart.point(self, place: Place) -> Point {
-  top_margin = 1 + @rows / 15
-  column = side_margin + place.east * (@columns - 1 - 2 * side_margin) / 100
-  row = top_margin + (100 - place.height) * (@rows - 1 - top_margin - bottom_margin) / 100
+  column = side_margin + place.east * @width() / 100
+  row = @top_margin() + (100 - place.height) * @height() / 100
   Point { x: (F64(column) + 0.5) * F64(columns_per_cell), y: (F64(row) + 0.5) * F64(rows_per_cell) }
+}
+
+fn Chart.top_margin(self) -> Int { 1 + @rows / 15 }
+
+// These are how many cells apart two places can be.
+fn Chart.width(self) -> Int { @columns - 1 - 2 * side_margin }
+fn Chart.height(self) -> Int { @rows - 1 - @top_margin() - bottom_margin }
+
+// Returns how many times wider this map is than one of its height with the smallest maps' shape.
+fn Chart.stretch(self) -> F64 {
+  aspect = F64(@width() * columns_per_cell) / F64(@height() * rows_per_cell)
+  aspect / aspect.clamp(least_aspect, most_aspect)
 }
 
 // Returns points about a dot apart, from a route's start to its end. A run weaves, and a lift
 // doesn't.
+//
+// A route's bend was chosen to clear the other places on the smallest map. So on a map of another
+// shape its bow is stretched just as the places are, and passes each of them on the same side.
 pub fn Chart.track(self, area: Mountain, route: Route) -> List<Point> {
   (from, to) = (@point(area.places[route.from]), @point(area.places[route.to]))
   (across, down) = (to.x - from.x, to.y - from.y)
   length = max((across * across + down * down).sqrt(), 1.0)
-  steps = length.ceil().to_int() else panic("the length is finite")
+  (bow, stretch) = (F64(route.bend) / 100.0, @stretch())
+
+  // The further that stretching moves the bow's middle, the more points its line needs.
+  moved = bow.abs() * (down * stretch - down).hypot(across / stretch - across)
+  steps = (length + pi * moved).ceil().to_int() else panic("the length is finite")
   List.filled_by(steps + 1, step => {
     share = F64(step) / F64(steps)
     weave = if route.kind.is_run {
@@ -54,15 +76,15 @@ pub fn Chart.track(self, area: Mountain, route: Route) -> List<Point> {
       0.0
     }
 
-    aside = (F64(route.bend) / 100.0 + weave / length) * (pi * share).sin()
+    swell = (pi * share).sin()
     @keep_inside(Point {
-      x: from.x + across * share + down * aside,
-      y: from.y + down * share - across * aside,
+      x: from.x + across * share + down * ((bow * stretch + weave / length) * swell),
+      y: from.y + down * share - across * ((bow / stretch + weave / length) * swell),
     })
   })
 }
 
-// In a long, thin frame a route can bow past the edge, so it runs along the edge instead.
+// The margins don't grow with the map. A route that would bow past the edge runs along it instead.
 fn Chart.keep_inside(self, point: Point) -> Point {
   Point {
     x: point.x.clamp(0.0, F64(@columns * columns_per_cell - 1)),

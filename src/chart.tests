@@ -18,3 +18,15 @@ test "in any window, no route is drawn through another place's mark" (label: Lab
     for _ in 0..20 { promises.expect_no_mark_crossed(area, any_sheet(edit rng)) }
   }
 }
+
+test "a stretched bow is still drawn as a line, and not as scattered dots" (seed: u64) {
+  var rng = random.new(seed)
+  (area, sheet) = (resort.puzzles[rng.below(resort.puzzles.size)].area, any_sheet(edit rng))
+  for route in area.routes {
+    points = sheet.track(area, route)
+    for step in 1..points.size {
+      (from, to) = (points[step - 1], points[step])
+      expect (to.x - from.x).abs() < 3.0 and (to.y - from.y).abs() < 3.0
+    }
+  }
+}

@@ -22,8 +22,9 @@ pub table Kind | is_run: Bool | shuts: Bool | label: Str {
   linking_lift | false        | true        | "link"
 }
 
-// A run or a lift, which goes one way between two places. It's drawn bowed to its left by `bend`
-// percent of its length. From the tick of its `shadow`, a run is too icy to have a skier on it.
+// A run or a lift, which goes one way between two places. On the smallest map, it's bowed to its
+// left by `bend` percent of its length. From the tick of its `shadow`, a run is too icy to have a
+// skier on it.
 pub data Route {
   name: Text,
   kind: Kind,

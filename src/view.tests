@@ -255,6 +255,15 @@ test "a lane shows travel, waits and jobs" {
   expect lane(screen(1, "1ab"), "Ada") == "▸Ada▏1LarchChair↘▏a✗▸b│"
 }
 
+test "a job that's never reached shows its delay" {
+  delayed = screen(1, "1ab+++")
+  expect lane(delayed, "Ada").contains("✗▸b+15")
+  expect delayed.contains("! 15:20 Home Run (a) fills again, as skiers can still reach Tea Hut.")
+  expect lane(screen(1, "1ab+++-"), "Ada").contains("✗▸b+10")
+  expect screen(1, "1ab+++---") == screen(1, "1ab")
+  expect screen(4, "1ab+c++d").contains("✗ ▏b+5▏c+10▸d ")
+}
+
 test "the keys rearrange the lanes" {
   expect screen(1, "1ab[").contains("Everyone is home!")
   expect screen(1, "1ab{left}]").contains("Everyone is home!")

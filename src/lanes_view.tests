@@ -68,3 +68,50 @@ test "while the clock is moved, the whole evening is shown, each thing at its ti
     }
   }
 }
+
+// Returns the minutes of delay that a player would read for a job, from the dots before it or the
+// number after it. That's none if the job is out of sight, or says that it's cut short.
+fn shown_delay(row: Str, key: Char) -> Int? {
+  (before, rest) = row.replace("▸{key}", "▏{key}").cut_text("▏{key}")
+  label = (try rest).cut_text("▏").0.cut_text("▸").0.cut_text("│").0.cut(' ').0
+  if label.ends_with("…") { return none }
+  if label.starts_with("+") {
+    return label[1..].to_int() else panic("{label} isn't a delay")
+  }
+
+  chars = before.char_list()
+  start = chars.find_last_where(char => char is not '·' | ' ') else 0
+  5 * chars[start..].count(char => char == '·')
+}
+
+test "every job's delay can be read when it's selected, and none is ever misread" (seed: u64) {
+  var rng = random.new(seed)
+  var work = any_desk(edit rng)
+  (area, columns) = (work.stage.area, 80 + rng.below([1, 120][rng.below(2)]))
+  shifts = work.evening().schedule.shifts
+  for _ in area.patrollers {
+    work.change_lane(1)
+    while work.selected() is some(chosen) {
+      lanes = drawn_rows(work, columns)[ruler_rows..].map(row => row.trim_prefix("▸"))
+      expect shown_delay(lanes[chosen.lane], area.key(chosen.route)) == 5 * chosen.wait
+
+      // Those that are never reached are in order, and none covers one before the selected job.
+      for lane, shift in shifts {
+        keys = shift.jobs_left.map(job => area.key(job.route))
+        for position, job in shift.jobs_left {
+          delay = shown_delay(lanes[lane], keys[position])
+          expect delay == 5 * job.wait
+            or (delay is none and not shift.jobs_left[position..].has(chosen))
+        }
+
+        listed = lanes[lane].replace("▸", "▏")
+          .split_text("▏")
+          .list()[1..]
+          .filter_map(bar => keys.find(try bar.char_list().first()))
+        expect listed.is_sorted()
+      }
+
+      work.move_cursor(-1)
+    }
+  }
+}

@@ -58,6 +58,7 @@ None.
   and has no `!` on the ruler.
 - The lanes scroll to keep a selected job in sight, even if that takes the ruler off the screen.
   Stepping, playing or jumping to the outcome brings the whole evening back.
+- A delay such as `b+15` that the window's edge cuts off ends in `…`.
 - A route's label may cover the whole of its line, if that's very short.
 - Any win earns one star, nine tenths of par two, and par three. Looking at the known plan earns
   none, and costs none.

@@ -33,6 +33,9 @@ stars, press `X` to start again and type `1++ba`, which keeps both runs open ten
 | `S` | Show the known winning plan |
 | `n`, `?`, `q` | Next mountain, help, back or quit |
 
+In a lane, each dot before a job is five minutes of delay. The jobs that a stuck patroller never
+reaches come after a ✗, each with any delay in minutes, as in `b+15`.
+
 `H` finds the first position where your lane has a different job or delay from the known plan's, or
 no job yet. It puts the known job there, with its delay, and selects it. A different job that you had
 there moves along by one. So pressing `H` again and again spells out that patroller's evening, even

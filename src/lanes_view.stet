@@ -2,7 +2,7 @@
 import extra/tui { Frame, Style }
 import ./desk { Desk }
 import ./evening { Evening }
-import ./mountain { Mountain, clock_time }
+import ./mountain { Mountain, clock_time, minutes_per_tick }
 import ./palette
 import ./patrol { Leg, Shift }
 
@@ -11,8 +11,8 @@ const name_columns = 6
 const ticks_after_dusk = 2
 
 // A piece of a lane, with its column counted from the first tick. `job` is its route, if it's a
-// job.
-type Bar { column: Int, text: Text, style: Style, job: Size? = none }
+// job, and `has_delay` says whether its text ends in one.
+type Bar { column: Int, text: Text, style: Style, job: Size? = none, has_delay: Bool = false }
 
 pub fn draw(edit frame: Frame, work: Desk, played: Evening) {
   area = work.stage.area
@@ -40,7 +40,7 @@ pub fn draw(edit frame: Frame, work: Desk, played: Evening) {
   for lane, pieces in lanes {
     row = ruler_rows + lane
     frame.put(left + area.dusk * tick_width, row, "│", palette.quiet)
-    for bar in pieces { frame.put(left + bar.column, row, bar.text, bar.style) }
+    for bar in pieces { put_bar(edit frame, left + bar.column, row, bar) }
 
     is_current = lane == work.cursor.lane
     name = "{if is_current { "▸" } else { " " }}{area.patrollers[lane].name}"
@@ -74,6 +74,13 @@ fn put_time(edit frame: Frame, column: Int, time: Str, style: Style) {
   if column >= 0 { frame.put(column, 0, time, style) }
 }
 
+// Cut off by the edge, b+15 would read as b+1 or b, so it ends in an ellipsis.
+fn put_bar(edit frame: Frame, column: Int, row: Int, bar: Bar) {
+  room = Size.of(frame.columns - column) else return
+  text = if bar.has_delay { tui.truncate(bar.text, room) } else { bar.text }
+  frame.put(column, row, text, bar.style)
+}
+
 fn bars(area: Mountain, shift: Shift, tick_width: Int, selected: Size?) -> List<Bar> {
   var pieces = shift.legs.map(leg => leg_bar(area, leg, tick_width, selected))
   column = shift.end * tick_width
@@ -85,9 +92,15 @@ fn bars(area: Mountain, shift: Shift, tick_width: Int, selected: Size?) -> List<
     }
   )
 
-  // These are the jobs that a stuck patroller never gets to.
-  for position, job in shift.jobs_left {
-    pieces.push(job_bar(area, job.route, column + 2 + 2 * position, 2, :red, selected))
+  // These are the jobs that a stuck patroller never gets to. They take no time, so a delay is
+  // written out.
+  var next = column + 2
+  for job in shift.jobs_left {
+    var bar = job_bar(area, job.route, next, 2, :red, selected)
+    bar.has_delay = job.wait > 0
+    if bar.has_delay { bar.text.add("+{job.wait * minutes_per_tick}") }
+    next += bar.text.char_count()
+    pieces.push(bar)
   }
 
   pieces

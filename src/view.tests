@@ -264,6 +264,12 @@ test "a job that's never reached shows its delay" {
   expect screen(4, "1ab+c++d").contains("✗ ▏b+5▏c+10▸d ")
 }
 
+test "a delay that the window's edge cuts off doesn't pass for a shorter one" {
+  late = "1{"+".repeat(9)}ab+c++"
+  expect lane(screen(4, late), "Ada").ends_with("✗▏b+5▸c+10")
+  expect lane(screen(4, "{late}{left}"), "Ada").ends_with("✗▸b+5▏c…")
+}
+
 test "the keys rearrange the lanes" {
   expect screen(1, "1ab[").contains("Everyone is home!")
   expect screen(1, "1ab{left}]").contains("Everyone is home!")

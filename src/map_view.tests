@@ -166,6 +166,65 @@ test "no writing or line is the color of its background, on any color terminal" 
   }
 }
 
+const xterm_16: List<Int> = [
+  0x000000, 0xcd0000, 0x00cd00, 0xcdcd00, 0x0000ee, 0xcd00cd, 0x00cdcd, 0xe5e5e5,
+  0x7f7f7f, 0xff0000, 0x00ff00, 0xffff00, 0x5c5cff, 0xff00ff, 0x00ffff, 0xffffff,
+]
+
+// Returns the red, green and blue that xterm shows by default.
+fn channels(color: Color) -> List<Int> {
+  number = match color {
+    :rgb(red, green, blue) => return [red, green, blue]
+    :numbered(index) => Int(index)
+    else => [Color.black, :red, :green, :yellow, :blue, :magenta, :cyan, :white].find(color)
+      else panic("the map doesn't depend on the terminal's theme")
+  }
+
+  if number < 16 {
+    return [16, 8, 0].map(shift => (xterm_16[number] >> shift) & 0xff)
+  }
+
+  if number >= 232 { return List.filled(3, 8 + 10 * (number - 232)) }
+  [36, 6, 1].map(unit => [0, 95, 135, 175, 215, 255][(number - 16) / unit % 6])
+}
+
+// These two are the WCAG's measures.
+fn luminance(color: Color) -> F64 {
+  light = channels(color).map(channel => colors.srgb_to_linear(F64(channel) / 255.0))
+  0.2126 * light[0] + 0.7152 * light[1] + 0.0722 * light[2]
+}
+
+fn contrast(style: Style) -> F64 {
+  (one, other) = (luminance(style.color) + 0.05, luminance(style.background) + 0.05)
+  max(one, other) / min(one, other)
+}
+
+// Returns the positions of a name's letters, among the cells from `on_terminal`.
+fn letters_of(shown: [Glyph], name: Str) -> List<Int> {
+  (before, some(_)) =
+    shown.map(glyph => "{glyph.char}").join("").cut_text(name) else panic("{name} isn't shown")
+  List.filled_by(name.size, offset => before.char_count() + offset)
+}
+
+fn styles_of_knoll(tick: Size, support: ColorSupport) -> List<Style> {
+  area = resort.puzzles[3].area
+  var frame = Frame.new((45, 15))
+  draw(edit frame, area, play_out(area, plan.written(area, ["2"])), tick)
+  shown = on_terminal(frame, support)
+  letters_of(shown, "Knoll").map(at => shown[at].style)
+}
+
+test "Knoll's name can be read from when it's stranded at 15:20 until dusk" {
+  support = each(ColorSupport.true_color, :ansi256, :ansi16)
+  untroubled = styles_of_knoll(3, support)
+  for tick in 4..=resort.puzzles[3].area.dusk {
+    for letter, style in styles_of_knoll(tick, support) {
+      expect contrast(style) >= 3.0
+      expect style.color != untroubled[letter].color
+    }
+  }
+}
+
 test "a place's name doesn't run into a route's key" {
   area = builder.build(Label { level: :red, number: 202 }).area
   for size in [(45, 15), (48, 15)] {

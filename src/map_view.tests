@@ -225,6 +225,50 @@ test "Knoll's name can be read from when it's stranded at 15:20 until dusk" {
   }
 }
 
+// Returns the positions of each stranded place's mark and name, and of each refilled run's label.
+fn troubled_cells(shown: [Glyph], sheet: Chart, area: Mountain, now: Snapshot) -> List<Int> {
+  var cells = List<Int>()
+  has_way_home = way_home.places_with_way_home(area, now.stages)
+  for index, place in area.places {
+    if has_way_home[index] or not now.at_place[index] { continue }
+    mark = sheet.point(place).cell()
+    cells.push(mark.row * sheet.columns + mark.column)
+    cells.append(letters_of(shown, place.name))
+  }
+
+  for index, route in area.routes {
+    if not now.is_refilled(index) { continue }
+    key = shown.find_where(glyph => glyph.char == area.key(index) and glyph.style.bold)
+      else panic("{route.name} has no label")
+    cells.extend([key, key + 1])
+    if route.shadow is not none { cells.push(key + 2) }
+  }
+
+  cells
+}
+
+test "writing that marks a trouble is easy to read, and stands out" (chosen: Label, seed: u64) {
+  set_time_limit(120s)  // It plays each frame on three terminals.
+  var rng = random.new(seed)
+  stage = if rng.below(2) == 0 { builder.build(chosen) } else { resort.puzzles[rng.below(8)] }
+  area = stage.area
+  sheet = Chart { columns: rng.between(45, 100), rows: rng.between(14, 30) }
+  played = play_out(area, samples.any_plan(edit rng, area))
+  for tick in [rng.below(area.dusk), area.dusk] {
+    var frame = Frame.new((sheet.columns, sheet.rows))
+    draw(edit frame, area, played, tick)
+    for support in [ColorSupport.ansi16, :ansi256, :true_color] {
+      shown = on_terminal(frame, support)
+      troubled = troubled_cells(shown, sheet, area, played.snapshots[tick])
+      for at in troubled { expect contrast(shown[at].style) >= 3.0 }
+      for at, glyph in shown {
+        if troubled.has(at) or glyph.char is ' ' | '▁'..='▇' | '⠁'..='⣿' { continue }
+        expect troubled.all(other => shown[other].style.color != glyph.style.color)
+      }
+    }
+  }
+}
+
 test "a place's name doesn't run into a route's key" {
   area = builder.build(Label { level: :red, number: 202 }).area
   for size in [(45, 15), (48, 15)] {

@@ -58,6 +58,9 @@ None.
   and has no `!` on the ruler.
 - The lanes scroll to keep a selected job in sight, even if that takes the ruler off the screen.
   Stepping, playing or jumping to the outcome brings the whole evening back.
+- Writing on the map that marks a trouble, such as a stranded place's name or a refilled run's
+  label, has a WCAG contrast of at least 3 to 1, in full color, 256 colors and xterm's default 16.
+  No other writing there has its color.
 - A delay such as `b+15` that the window's edge cuts off ends in `…`.
 - A route's label may cover the whole of its line, if that's very short.
 - Any win earns one star, nine tenths of par two, and par three. Looking at the known plan earns

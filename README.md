@@ -143,7 +143,7 @@ built, and for a numbered one each time that it's made.
 - All that's drawn. The proofs stop at the evening and the first words of the line. That the screen
   shows this plan's evening is tested, by reading back the map's marks, the list of jobs, the ruler,
   the lanes and the line's names and time. So is that nothing on the map is hidden, by other writing
-  or by the color behind it.
+  or by the color behind it, and that writing which marks a trouble has enough contrast.
 - That no route is drawn through the mark of a place that isn't one of its ends, in any window.
 - That the screen and the keys work on the chosen mountain's plan, and no other's.
 - That building a numbered mountain ends, and all else that NOTES.md says about one, such as its

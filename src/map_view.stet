@@ -235,9 +235,12 @@ fn Scene.mark_patroller(
 fn Scene.write(edit self, edit frame: Frame, spots: [Cell], text: Str, style: Style) {
   width = text.char_count()
   start = spots.first_where(spot => @has_room(spot, width)) else @nearest_room(spots[0], width)
+
+  // Red is hard to read against the sky, so trouble is always written on ink.
+  is_on_ink = style.reverse or style.color == palette.map_trouble
   for offset, char in text.char_list() {
     cell = Cell { ..start, column: start.column + offset }
-    background = if style.reverse { palette.map_ink } else { @background(cell) }
+    background = if is_on_ink { palette.map_ink } else { @background(cell) }
     frame.put(cell.column, cell.row, "{char}", Style { ..style, background })
     @taken[cell] = char
   }

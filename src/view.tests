@@ -563,6 +563,13 @@ test "# asks for a number, which can be corrected or canceled" {
   expect chosen_row(after_typing("{typing}\r#12345\x7f9\r")) == "Red 1239 ☆☆☆"
 }
 
+const ctrl_h = "\x08"
+
+test "Ctrl-H corrects a number, and removes a job" {
+  expect chosen_row(after_typing("{to_row(:black)}#47{ctrl_h}2\r")) == "Black 42 ☆☆☆"
+  expect screen(1, "1b{ctrl_h}").contains("No trouble so far. Still to place: a b\n")
+}
+
 test "while a number is being asked for, other keys leave it alone" {
   keys = each("q", "a", "#", "-", up, down, left, right, "?q")
   expect after_typing("{to_row(:red)}#4{keys}2\r") == after_typing("{to_row(:red)}#42\r")

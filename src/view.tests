@@ -570,6 +570,25 @@ test "Ctrl-H corrects a number, and removes a job" {
   expect screen(1, "1b{ctrl_h}").contains("No trouble so far. Still to place: a b\n")
 }
 
+test "on any screen, Ctrl-H does just what Backspace does" (seed: u64) {
+  set_time_limit(120s)  // It draws two frames for each key.
+  var rng = random.new(seed), usual = Sitting {}, other = Sitting {}
+  start = "{up}{["\r1a", "#47", "\r1aqq"][rng.below(3)]}"
+  expect usual.press(start) == other.press(start)
+  for _ in 0..15 {
+    // Any screen that listens for one of them has to listen for both.
+    events = usual.session.active_events()
+    expect events.has(:key(:backspace, :plain)) == events.has(:key(:char('h'), :ctrl))
+    if rng.below(3) == 0 { expect usual.press("\x7f") == other.press(ctrl_h) }
+
+    event = events[rng.below(events.size)]
+    usual.session.send_event(event)
+    other.session.send_event(event)
+    expect usual.press("") == other.press("") and usual.state == other.state
+    if usual.session.has_quit() { return }
+  }
+}
+
 test "while a number is being asked for, other keys leave it alone" {
   keys = each("q", "a", "#", "-", up, down, left, right, "?q")
   expect after_typing("{to_row(:red)}#4{keys}2\r") == after_typing("{to_row(:red)}#42\r")

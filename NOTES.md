@@ -68,6 +68,8 @@ None.
 - A hinted job that's already in my plan, in any lane, moves, and takes the known plan's delay.
 - If my lane begins with all of its known jobs and delays, `H` leaves any further jobs there, and
   the cursor and the clock too. It isn't a step to undo.
+- Ctrl-H does just what Backspace does, everywhere. On a mountain, they and Delete remove a job, as
+  `x` does.
 - `H` does nothing in the menu, in the help, or while the known plan is showing.
 
 ### Numbered mountains

@@ -164,5 +164,5 @@ Par is the best score that a search found. On numbered mountains, a cleverer pla
 | terrain, bends, names | A numbered mountain's places and routes |
 | timetable, polish | Its known plan |
 | desk, game | Editing a plan, the clock and the best scores |
-| view, the `_view` files, key_help, report | The screens, their keys and their words |
+| view, the `_view` files, key_help, backspace, report | The screens, their keys and their words |
 | chart, dots, palette | The map's geometry, lines and colors |

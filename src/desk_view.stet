@@ -1,6 +1,7 @@
 // The screen on which a plan is made, and its keys.
 import extra/term_ui as ui
 import extra/tui { Frame, Run, Style }
+import ./backspace
 import ./desk { Desk }
 import ./evening { Evening }
 import ./key_help
@@ -124,9 +125,7 @@ fn handle_edits(edit work: Desk) {
   if ui.is_pressed(:char(']')) { work.reorder(1) }
   if ui.is_pressed(:char('+')) or ui.is_pressed(:char('=')) { work.change_wait(1) }
   if ui.is_pressed(:char('-')) { work.change_wait(-1) }
-  if ui.is_pressed(:char('x')) or ui.is_pressed(:backspace) or ui.is_pressed(:delete) {
-    work.remove()
-  }
+  if ui.is_pressed(:char('x')) or backspace.is_pressed() or ui.is_pressed(:delete) { work.remove() }
 
   if ui.is_pressed(:char('H')) { work.hint() }
   if ui.is_pressed(:char('X')) { work.clear() }

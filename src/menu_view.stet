@@ -1,6 +1,7 @@
 // The screen on which a mountain is chosen, and its keys.
 import extra/term_ui as ui
 import extra/tui { Style }
+import ./backspace
 import ./desk { Desk }
 import ./evening { play_out }
 import ./game { Game }
@@ -42,7 +43,7 @@ pub fn ask_for_number(edit state: Game, typed: Str) {
     }
   }
 
-  if ui.is_pressed(:backspace) and not typed.is_empty() {
+  if backspace.is_pressed() and not typed.is_empty() {
     state.screen = :asking_number(typed[..typed.size - 1])
   }
 

@@ -122,8 +122,8 @@ the clock, which is five minutes.
   with no plan and no best score.
 
 **Quitting**
-- While any mountain has a job, a best score or a step to undo, no screen quits the game, except at
-  a `y` while the question is being asked.
+- If the game finds that you have something to lose, no screen quits, except at a `y` while the
+  question is being asked. That it finds every job, best score and step to undo is only tested.
 
 That each mountain's known plan wins, and scores par, is checked: for the eight when the program is
 built, and for a numbered one each time that it's made.
@@ -144,12 +144,13 @@ built, and for a numbered one each time that it's made.
   shows this plan's evening is tested, by reading back the map's marks, the list of jobs, the ruler,
   the lanes and the line's names and time. So is that nothing on the map is hidden, by other writing
   or by the color behind it, and that writing which marks a trouble has enough contrast.
-- That no route is drawn through the mark of a place that isn't one of its ends, in any window.
+- That no route is drawn through the mark of a place that isn't one of its ends. The usual tests
+  try windows of random sizes, and slow/every_mountain.sh tries nine maps of every numbered mountain.
 - That the screen and the keys work on the chosen mountain's plan, and no other's.
 - That building a numbered mountain ends, and all else that NOTES.md says about one, such as its
   counts, names, map, dusk and shadows. The usual tests try some, and pin what thirty of the numbers
   stand for. The two scripts in slow/ check and time all 29,997, and say how to run them. When they
-  were last run, the slowest mountain appeared in 14 ms.
+  were last run, the slowest mountain appeared in 13 ms.
 
 Par is the best score that a search found. On numbered mountains, a cleverer plan often beats it.
 

@@ -42,9 +42,10 @@ there moves along by one. So pressing `H` again and again spells out that patrol
 if your own plan wins another way. A hint is an edit like any other: `u` takes it back, and the plan
 still scores and earns stars.
 
-Nothing is saved. So if any mountain has a job, a best score or a step to undo, a `q` that would quit
-first asks "Quit, and lose your plans and stars?" `y` quits, and `n`, `q` or Esc goes back with
-nothing changed. Ctrl-C and signals never ask.
+Each mountain keeps its own plan, undo and best score until you quit, but nothing is saved. So if any
+mountain has a job, a best score or a step to undo, a `q` that would quit first asks "Quit, and lose
+your plans and stars?" `y` quits, and `n`, `q` or Esc goes back with nothing changed. Ctrl-C and
+signals never ask. On any screen, Ctrl-Z suspends the game.
 
 ## Numbered mountains
 Below the eight, the menu has a row for each grade, with mountains numbered from 1 to 9999. A grade
@@ -62,8 +63,7 @@ with Backspace to correct, Enter to accept and Esc to cancel. Enter then plays t
 there `n` goes to the grade's next number.
 
 Each has at least one far valley, from which runs alone don't lead home, and names them in place of
-a lesson. Each keeps its own plan, undo and best score until you quit. Their stars show on their
-rows, and aren't part of the total of 24.
+a lesson. Their stars show on their rows, and aren't part of the total of 24.
 
 ## What's proved
 These hold for any mountain and any plan, whenever the game gives an answer. A tick is one step of

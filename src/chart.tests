@@ -1,8 +1,8 @@
 import random
 import ./builder
+import ./eight
 import ./grade { Label }
 import ./promises
-import ./resort
 
 // Each side is as often near its least as far above it, so many of these are long and thin.
 fn any_sheet(edit rng: random.Rng) -> Chart {
@@ -14,14 +14,14 @@ fn any_sheet(edit rng: random.Rng) -> Chart {
 
 test "in any window, no route is drawn through another place's mark" (label: Label, seed: u64) {
   var rng = random.new(seed)
-  for area in [builder.build(label).area, resort.puzzles[rng.below(resort.puzzles.size)].area] {
+  for area in [builder.build(label).area, eight.any_one(edit rng).area] {
     for _ in 0..20 { promises.expect_no_mark_crossed(area, any_sheet(edit rng)) }
   }
 }
 
 test "a stretched bow is still drawn as a line, and not as scattered dots" (seed: u64) {
   var rng = random.new(seed)
-  (area, sheet) = (resort.puzzles[rng.below(resort.puzzles.size)].area, any_sheet(edit rng))
+  (area, sheet) = (eight.any_one(edit rng).area, any_sheet(edit rng))
   for route in area.routes {
     points = sheet.track(area, route)
     for step in 1..points.size {

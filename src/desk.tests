@@ -1,12 +1,13 @@
 import random
 import ./builder
+import ./eight
 import ./grade { Label }
 import ./mountain { Mountain }
 import ./resort
 import ./samples
 
-fn with_jobs(stage: Size, keys: Str) -> Desk {
-  var work = Desk.new(resort.puzzles[stage])
+fn with_jobs(name: eight.Name, keys: Str) -> Desk {
+  var work = Desk.new(eight.named(name))
   for key in keys.chars { work.press(key) }
   work
 }
@@ -29,7 +30,7 @@ fn Desk.lanes(self) -> List<Text> {
 }
 
 test "a job goes after the cursor, and moves if it's already placed" {
-  var work = with_jobs(2, "1ab")
+  var work = with_jobs(:twin_bowls, "1ab")
   work.move_cursor(-2)
   work.press('c')
   expect work.lanes() == ["1c^ab", ""]
@@ -42,7 +43,7 @@ test "a job goes after the cursor, and moves if it's already placed" {
 }
 
 test "the selected job can be reordered, delayed and removed" {
-  var work = with_jobs(0, "1ab")
+  var work = with_jobs(:larch_hill, "1ab")
   work.reorder(1)
   work.reorder(-1)
   work.change_wait(-1)
@@ -54,14 +55,14 @@ test "the selected job can be reordered, delayed and removed" {
 }
 
 test "undo skips a key that changed nothing" {
-  var work = with_jobs(0, "1bb")
+  var work = with_jobs(:larch_hill, "1bb")
   work.undo()
   expect work.lanes() == ["1^"]
 }
 
 test "only a win sets the best score, and a worse plan doesn't lower it" {
-  expect with_jobs(0, "1ab").best is none
-  var work = with_jobs(0, "1ba")
+  expect with_jobs(:larch_hill, "1ab").best is none
+  var work = with_jobs(:larch_hill, "1ba")
   expect work.best == 30
   work.change_wait(1)
   work.change_wait(-1)
@@ -70,7 +71,7 @@ test "only a win sets the best score, and a worse plan doesn't lower it" {
 }
 
 test "the clock follows the selected job, and stays between the start and dusk" {
-  var work = with_jobs(0, "1b")
+  var work = with_jobs(:larch_hill, "1b")
   expect work.clock == 4
   work.move_cursor(-1)
   expect work.clock == 2
@@ -83,7 +84,7 @@ test "the clock follows the selected job, and stays between the start and dusk" 
 }
 
 test "playing stops at the first trouble, and an edit pauses it" {
-  var work = with_jobs(0, "b")
+  var work = with_jobs(:larch_hill, "b")
   work.play_or_pause()
   expect work.clock == 0 and work.is_playing()
   work.play_one_tick()
@@ -111,7 +112,7 @@ type Action =
   | hint
 
 test "edits keep every job that wasn't removed, and undo retraces them" (actions: List<Action>) {
-  var work = with_jobs(2, ""), placed = Set<Int>(), history = List<List<Text>>()
+  var work = with_jobs(:twin_bowls, ""), placed = Set<Int>(), history = List<List<Text>>()
   for action in actions {
     before = work.lanes()
     match action {
@@ -150,7 +151,7 @@ type Move = change(Action) | undo | clear
 
 // Starting from a win, a few changes can make another, which an empty desk would seldom reach.
 test "the best score is that of the best win that was ever on the desk" (moves: List<Move>) {
-  var work = with_jobs(0, "1ba"), best = 30
+  var work = with_jobs(:larch_hill, "1ba"), best = 30
   for move in moves {
     match move {
       :change(:place(route)) => work.place(route % 3)
@@ -170,7 +171,7 @@ test "the best score is that of the best win that was ever on the desk" (moves: 
 }
 
 test "clearing empties every lane, and can be undone" {
-  var work = with_jobs(2, "1a")
+  var work = with_jobs(:twin_bowls, "1a")
   work.change_lane(1)
   work.press('2')
   work.clear()
@@ -180,25 +181,25 @@ test "clearing empties every lane, and can be undone" {
 }
 
 test "a hint keeps a different job that was in its position, with its delay" {
-  var work = with_jobs(0, "b")
+  var work = with_jobs(:larch_hill, "b")
   work.change_wait(1)
   work.hint()
   expect work.lanes() == ["..1^.b"]
 }
 
 test "a hint moves a job that's later in the lane, or in another" {
-  var work = with_jobs(0, "ab1")
+  var work = with_jobs(:larch_hill, "ab1")
   work.hint()
   expect work.lanes() == ["..1^ab"]
 
-  work = with_jobs(2, "a2b")
+  work = with_jobs(:twin_bowls, "a2b")
   work.change_lane(1)
   work.hint()
   expect work.lanes() == ["ab", "2^"]
 }
 
 test "a lane that begins with all of its known jobs gets no hint, whatever comes after" {
-  var work = Desk.with_known_plan(resort.puzzles[2])
+  var work = Desk.with_known_plan(eight.named(:twin_bowls))
   work.change_lane(0)
   work.press('2')
   work.move_cursor(-1)

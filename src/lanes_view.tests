@@ -1,9 +1,9 @@
 import random
-import ./resort
+import ./eight
 
 // Some of these plans end long after dusk, and any job of the last lane to be edited is selected.
 fn any_desk(edit rng: random.Rng) -> Desk {
-  var work = Desk.new(resort.puzzles[rng.below(resort.puzzles.size)])
+  var work = Desk.new(eight.any_one(edit rng))
   area = work.stage.area
   for _ in 0..rng.between(1, 2 * area.routes.size) {
     work.change_lane(rng.below(area.patrollers.size))

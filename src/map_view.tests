@@ -1,6 +1,7 @@
 import colors { ColorSupport }
 import random
 import ./builder
+import ./eight
 import ./evening { play_out }
 import ./grade { Label }
 import ./plan
@@ -9,34 +10,37 @@ import ./resort
 import ./samples
 import ./way_home
 
-fn map(mountain: Size, lanes: [Str], tick: Size, size: (Int, Int) = (45, 14)) -> Text {
-  area = resort.puzzles[mountain - 1].area
+fn map(name: eight.Name, lanes: [Str], tick: Size, size: (Int, Int) = (45, 14)) -> Text {
+  area = eight.named(name).area
   var frame = Frame.new(size)
   draw(edit frame, area, play_out(area, plan.written(area, lanes)), tick)
   frame.text()
 }
 
 test "places show whether they could hold a skier, and whether that skier is stranded" {
-  expect map(1, ["1ba"], 1).count("●") == 2 and map(1, ["1ba"], 1).count("○") == 0
-  expect map(1, ["1ba"], 2).count("●") == 1 and map(1, ["1ba"], 2).count("○") == 1
-  expect map(4, ["2"], 3).count("!") == 0 and map(4, ["2"], 4).count("!") == 2
+  expect map(:larch_hill, ["1ba"], 1).count("●") == 2
+    and map(:larch_hill, ["1ba"], 1).count("○") == 0
+  expect map(:larch_hill, ["1ba"], 2).count("●") == 1
+    and map(:larch_hill, ["1ba"], 2).count("○") == 1
+  expect map(:wrong_valley, ["2"], 3).count("!") == 0
+    and map(:wrong_valley, ["2"], 4).count("!") == 2
 }
 
 test "a route shows its direction until it's shut, which a run with no gate never is" {
-  expect map(2, ["a"], 2).contains("‡a↓") and map(2, ["a"], 3).contains("‡a×")
-  expect map(1, ["1ba"], 7).contains("1×") and map(1, ["1ba"], 7).contains("b↘")
+  expect map(:goat_rock, ["a"], 2).contains("‡a↓") and map(:goat_rock, ["a"], 3).contains("‡a×")
+  expect map(:larch_hill, ["1ba"], 7).contains("1×") and map(:larch_hill, ["1ba"], 7).contains("b↘")
 }
 
 test "patrollers at the map's edge hide neither a run's shadow nor each other" {
-  expect map(7, ["e"], 5, size: (47, 32)).contains("‡e×◐")
+  expect map(:three_valleys, ["e"], 5, size: (47, 32)).contains("‡e×◐")
 
-  crowded = map(7, ["e", "f", "4"], 5, size: (76, 43))
+  crowded = map(:three_valleys, ["e", "f", "4"], 5, size: (76, 43))
   expect crowded.contains("A") and crowded.contains("B") and crowded.contains("C")
 }
 
 test "at any size, all of the writing is on the map, and none covers any other" {
   size = each((45, 14), (105, 30), (200, 14), (45, 50))
-  stage = resort.puzzles[each(0..resort.puzzles.size)]
+  stage = eight.named(each(eight.Name.all))
   played = play_out(stage.area, stage.known_plan)
   for tick in 0..=stage.area.dusk { expect_nothing_hidden(size, stage.area, played, tick) }
 }
@@ -45,7 +49,7 @@ test "nothing is hidden, wherever the whole patrol goes together" (seed: u64) {
   set_time_limit(120s)  // It draws a large frame for each tick.
   var rng = random.new(seed)
   size = (rng.between(45, 100), rng.between(14, 60))
-  stage = resort.puzzles[rng.below(resort.puzzles.size)]
+  stage = eight.any_one(edit rng)
   var played = play_out(stage.area, samples.near_miss(edit rng, stage))
   edit shifts = played.schedule.shifts
   shifts = List.filled(shifts.size, shifts[rng.below(shifts.size)])
@@ -74,7 +78,7 @@ fn label(shown: [List<Glyph>], key: Char) -> (Color, Char) {
 
 test "each place and route is shown as it is at that tick" (seed: u64) {
   var rng = random.new(seed), frame = Frame.new((45, 14))
-  stage = resort.puzzles[rng.below(resort.puzzles.size)]
+  stage = eight.any_one(edit rng)
   area = stage.area
   played = play_out(area, samples.near_miss(edit rng, stage))
   tick = rng.between(0, area.dusk)
@@ -104,7 +108,7 @@ test "a patroller is drawn where they are, along a route or at a place" {
   places = resort.larch_hill().places.map(place => sheet.point(place).cell().row)
   (home, top, hut) = (places[0], places[1], places[2])
   rows = List.filled_by(7, tick => {
-    map(1, ["1.ba"], tick).lines().find_where(line => line.contains("A"))
+    map(:larch_hill, ["1.ba"], tick).lines().find_where(line => line.contains("A"))
       else panic("Ada is missing")
   })
 
@@ -113,7 +117,7 @@ test "a patroller is drawn where they are, along a route or at a place" {
 }
 
 test "a patroller who is stuck is drawn there, apart from those who are home" {
-  shown = map(8, ["fa", "1...3"], 14)
+  shown = map(:last_chair_down, ["fa", "1...3"], 14)
   expect shown.contains("●A") and shown.contains("C⌂B")
 }
 
@@ -123,12 +127,12 @@ fn count_dots(shown: Str) -> Int {
 }
 
 test "a route's line thins out once it's empty" {
-  dots = [1, 2, 4, 5].map(tick => count_dots(map(1, ["1ba"], tick)))
+  dots = [1, 2, 4, 5].map(tick => count_dots(map(:larch_hill, ["1ba"], tick)))
   expect dots[0] > dots[1] > dots[2] > dots[3]
 }
 
 test "a shadow is on the map from the time that it falls" {
-  area = resort.puzzles[4].area
+  area = eight.named(:north_face).area
   tick = each(0..=area.dusk)
   var frame = Frame.new((45, 14))
   draw(edit frame, area, play_out(area, plan.written(area, [""])), tick)
@@ -155,7 +159,7 @@ test "an empty summit can be seen on a terminal with 16 colors" {
 test "no writing or line is the color of its background, on any color terminal" (seed: u64) {
   var rng = random.new(seed)
   var frame = Frame.new((rng.between(45, 160), rng.between(14, 40)))
-  stage = resort.puzzles[rng.below(resort.puzzles.size)]
+  stage = eight.any_one(edit rng)
   played = play_out(stage.area, samples.near_miss(edit rng, stage))
   draw(edit frame, stage.area, played, rng.between(0, stage.area.dusk))
   for support in [ColorSupport.ansi16, :ansi256, :true_color] {
@@ -207,7 +211,7 @@ fn letters_of(shown: [Glyph], name: Str) -> List<Int> {
 }
 
 fn styles_of_knoll(tick: Size, support: ColorSupport) -> List<Style> {
-  area = resort.puzzles[3].area
+  area = eight.named(:wrong_valley).area
   var frame = Frame.new((45, 15))
   draw(edit frame, area, play_out(area, plan.written(area, ["2"])), tick)
   shown = on_terminal(frame, support)
@@ -217,7 +221,7 @@ fn styles_of_knoll(tick: Size, support: ColorSupport) -> List<Style> {
 test "Knoll's name can be read from when it's stranded at 15:20 until dusk" {
   support = each(ColorSupport.true_color, :ansi256, :ansi16)
   untroubled = styles_of_knoll(3, support)
-  for tick in 4..=resort.puzzles[3].area.dusk {
+  for tick in 4..=eight.named(:wrong_valley).area.dusk {
     for letter, style in styles_of_knoll(tick, support) {
       expect contrast(style) >= 3.0
       expect style.color != untroubled[letter].color
@@ -250,7 +254,7 @@ fn troubled_cells(shown: [Glyph], sheet: Chart, area: Mountain, now: Snapshot) -
 test "writing that marks a trouble is easy to read, and stands out" (chosen: Label, seed: u64) {
   set_time_limit(120s)  // It plays each frame on three terminals.
   var rng = random.new(seed)
-  stage = if rng.below(2) == 0 { builder.build(chosen) } else { resort.puzzles[rng.below(8)] }
+  stage = if rng.below(2) == 0 { builder.build(chosen) } else { eight.any_one(edit rng) }
   area = stage.area
   sheet = Chart { columns: rng.between(45, 100), rows: rng.between(14, 30) }
   played = play_out(area, samples.any_plan(edit rng, area))

@@ -1,7 +1,7 @@
 import ./dice { roll }
+import ./eight
 import ./grade { Grade }
 import ./promises
-import ./resort
 import ./terrain
 
 test "no word in the lists is part of another" {
@@ -24,7 +24,7 @@ test "names fit, and none is used twice on a mountain" (seed: u64, level: Grade)
 }
 
 test "a lift is named for its top, and a link for its direction" {
-  var area = resort.puzzles[5].area, rng = random.new(1)
+  var area = eight.named(:sky_bridge).area, rng = random.new(1)
   give(edit rng, edit area)
   top = area.places[1].name
   expect area.routes[0].name == "{top} Chair" and area.routes[1].name == "{top} Tow"

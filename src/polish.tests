@@ -1,4 +1,5 @@
 import random
+import ./eight
 import ./promises
 import ./resort
 import ./samples
@@ -14,7 +15,7 @@ test "a plan that loses isn't improved" {
 }
 
 test "the eight known plans can't be improved" {
-  stage = resort.puzzles[each(0..resort.puzzles.size)]
+  stage = eight.named(each(eight.Name.all))
   expect improve(stage.area, stage.known_plan) == stage.known_plan
 }
 

@@ -1,3 +1,4 @@
+import ./eight
 import ./evening { play_out }
 import ./plan { Plan }
 import ./promises
@@ -20,14 +21,16 @@ test "closing the way out of the wrong valley too soon strands a skier there" {
 }
 
 test "stars follow the score" {
-  expect puzzles[0].par == 50
-  expect [30, 44, 45, 49, 50, 55].map(score => Int(puzzles[0].stars(score))) == [1, 1, 2, 2, 3, 3]
+  stage = eight.named(:larch_hill)
+  expect stage.par == 50
+  expect [30, 44, 45, 49, 50, 55].map(score => Int(stage.stars(score))) == [1, 1, 2, 2, 3, 3]
 }
 
 test "linking lifts and shadows come only on later mountains" {
   has_link = puzzles.map(stage => stage.area.routes.any(route => route.kind is :linking_lift))
   has_shadow = puzzles.map(stage => stage.area.routes.any(route => route.shadow is not none))
-  expect has_link.find(true) == 5 and has_shadow.find(true) == 4
+  expect has_link.find(true) == Int(eight.Name.sky_bridge)
+  expect has_shadow.find(true) == Int(eight.Name.north_face)
 }
 
 test "each route has a key of its own, which isn't a command's" {

@@ -1,4 +1,5 @@
 import ./bends
+import ./eight
 import ./promises
 import ./resort
 
@@ -21,5 +22,5 @@ test "terrain is all joined up, has a far valley, and can be drawn" (seed: u64, 
 
 test "a place is a far valley even if it's high up, when its runs only lead into one" {
   expect far_valleys(resort.larch_hill()).is_empty()
-  expect far_valleys(resort.puzzles[3].area) == [2, 3]
+  expect far_valleys(eight.named(:wrong_valley).area) == [2, 3]
 }

@@ -1,3 +1,4 @@
+import ./eight
 import ./evening { play_out }
 import ./resort
 
@@ -14,7 +15,7 @@ test "there's no timetable if dusk is too soon" {
 }
 
 test "it closes each of the eight, with gates just where it needs them" {
-  var rng = random.new(1), area = resort.puzzles[each(0..resort.puzzles.size)].area
+  var rng = random.new(1), area = eight.named(each(eight.Name.all)).area
   area.dusk = 18
   for edit route in area.routes { route.shadow = none }
   times = find(edit rng, area) else panic("there's no timetable")

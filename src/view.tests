@@ -3,6 +3,7 @@ import random
 import extra/tui { Frame }
 import ./builder
 import ./chart { Chart }
+import ./eight
 import ./evening { Trouble, play_out }
 import ./grade { Grade, Label }
 import ./map_view
@@ -27,8 +28,8 @@ fn after_typing(keys: Str) -> Text {
   render(edit session, edit state)
 }
 
-// Returns the screen after these keys are typed on a mountain, which is numbered from 1.
-fn screen(mountain: Size, keys: Str) -> Text { after_typing("{down.repeat(mountain - 1)}\r{keys}") }
+// Returns the screen after these keys are typed on one of the eight.
+fn screen(name: eight.Name, keys: Str) -> Text { after_typing("{down.repeat(Int(name))}\r{keys}") }
 
 // Returns a patroller's lane, without its blanks and dashes.
 fn lane(shown: Str, name: Str) -> Text {
@@ -42,72 +43,74 @@ fn ruler(shown: Str) -> Text {
 }
 
 test "a new mountain shows its jobs and its lesson" {
-  expect screen(1, "").contains("1 Larch Chair  lift 10m")
-  expect screen(1, "").contains("par 50  dusk 15:35")
-  expect screen(1, "").contains("Close the lift first")
-  expect screen(1, "1").contains("Still to place: a b")
+  expect screen(:larch_hill, "").contains("1 Larch Chair  lift 10m")
+  expect screen(:larch_hill, "").contains("par 50  dusk 15:35")
+  expect screen(:larch_hill, "").contains("Close the lift first")
+  expect screen(:larch_hill, "1").contains("Still to place: a b")
 }
 
 test "a win shows its score and stars" {
-  expect screen(1, "1ba").contains("Everyone is home! ★☆☆  Score 30. Sweep later to reach 50.")
-  expect screen(1, "1+=ba").contains("Everyone is home! ★★★  Score 50. That's par.")
-  expect screen(1, "1baX").contains("best 30 ★☆☆")
+  expect screen(:larch_hill, "1ba")
+    .contains("Everyone is home! ★☆☆  Score 30. Sweep later to reach 50.")
+  expect screen(:larch_hill, "1+=ba").contains("Everyone is home! ★★★  Score 50. That's par.")
+  expect screen(:larch_hill, "1baX").contains("best 30 ★☆☆")
 }
 
 test "a loss says when and why" {
-  expect screen(1, "b")
+  expect screen(:larch_hill, "b")
     .contains("15:10 Meadow (b) fills again, as skiers can still reach Larch Top.")
-  expect screen(4, "2").contains("15:20 A skier could be at Knoll, with no way home.")
-  expect screen(2, "1b2")
+  expect screen(:wrong_valley, "2").contains("15:20 A skier could be at Knoll, with no way home.")
+  expect screen(:goat_rock, "1b2")
     .contains("15:10 Ada is stuck at Village: no lift leads to Rock Chair (2).")
-  expect screen(1, "1+++ba")
+  expect screen(:larch_hill, "1+++ba")
     .contains("15:35 It's dusk, and a skier could still be on Home Run (a).")
 }
 
 test "a patroller who isn't home at dusk is trouble, even with jobs still to place" {
-  expect screen(4, "bc").contains("! 15:55 It's dusk, and Ada isn't home.\n")
-  expect screen(4, "bcx").contains("No trouble so far. Still to place: 1 2 3 a c d\n")
-  expect screen(3, "{down}21").contains("! 15:55 It's dusk, and Bo isn't home.\n")
+  expect screen(:wrong_valley, "bc").contains("! 15:55 It's dusk, and Ada isn't home.\n")
+  expect screen(:wrong_valley, "bcx").contains("No trouble so far. Still to place: 1 2 3 a c d\n")
+  expect screen(:twin_bowls, "{down}21").contains("! 15:55 It's dusk, and Bo isn't home.\n")
 }
 
 test "getting home exactly at dusk is in time, and any later is marked on the ruler" {
-  in_time = screen(1, "1++")
+  in_time = screen(:larch_hill, "1++")
   expect in_time.contains("No trouble so far. Still to place: a b\n")
   expect not ruler(in_time).contains("!")
 
-  late = screen(1, "1+++")
+  late = screen(:larch_hill, "1+++")
   expect late.contains("! 15:35 It's dusk, and Ada isn't home.\n") and late.contains("▼ 15:25")
   expect ruler(late).ends_with("─!")
-  expect ruler(screen(1, "1+++\r")).ends_with("─▼")
+  expect ruler(screen(:larch_hill, "1+++\r")).ends_with("─▼")
 }
 
 test "a patroller who would get stuck only after dusk isn't home" {
-  expect screen(3, "{down}21ab").contains("! 15:55 It's dusk, and Bo isn't home.\n")
+  expect screen(:twin_bowls, "{down}21ab").contains("! 15:55 It's dusk, and Bo isn't home.\n")
 }
 
 test "a patroller who gets stuck exactly at dusk is called stuck" {
-  expect screen(2, "1b{"+".repeat(12)}2").contains("! 16:10 Ada is stuck at Village")
-  expect screen(2, "1b{"+".repeat(13)}2").contains("! 16:10 It's dusk, and Ada isn't home.\n")
+  expect screen(:goat_rock, "1b{"+".repeat(12)}2").contains("! 16:10 Ada is stuck at Village")
+  expect screen(:goat_rock, "1b{"+".repeat(13)}2")
+    .contains("! 16:10 It's dusk, and Ada isn't home.\n")
 }
 
 test "a patroller who is waiting in the Village for a job isn't home yet" {
-  shown = screen(2, "b1{"+".repeat(13)}")
+  shown = screen(:goat_rock, "b1{"+".repeat(13)}")
   expect shown.contains("! 16:10 It's dusk, and Ada isn't home.\n ▼ 16:10 Ada waits for 1\n")
 }
 
 test "of several patrollers who aren't home, the topmost is named" {
-  expect screen(4, "3b{down}c1").contains("! 15:55 It's dusk, and Ada isn't home.\n")
+  expect screen(:wrong_valley, "3b{down}c1").contains("! 15:55 It's dusk, and Ada isn't home.\n")
 }
 
 test "earlier trouble comes before a patroller who isn't home" {
-  expect screen(1, "b+++")
+  expect screen(:larch_hill, "b+++")
     .contains("! 15:25 Meadow (b) fills again, as skiers can still reach Larch Top.\n")
 }
 
 test "with every job placed, a skier who is still out comes before a patroller" {
-  shown = screen(1, "1+++ba")
+  shown = screen(:larch_hill, "1+++ba")
   expect shown.contains("! 15:35 It's dusk, and a skier could still be on Home Run (a).\n")
-  expect not ruler(screen(1, "1+++ba,")).contains("!")
+  expect not ruler(screen(:larch_hill, "1+++ba,")).contains("!")
 }
 
 // Chooses one of the eight, or a numbered mountain.
@@ -251,55 +254,55 @@ test "the map, the line, the ruler and the list of jobs agree with the evening" 
 }
 
 test "a lane shows travel, waits and jobs" {
-  expect lane(screen(1, "b++"), "Ada") == "▸Ada↗··▸bMeadow↘⌂"
-  expect lane(screen(1, "1ab"), "Ada") == "▸Ada▏1LarchChair↘▏a✗▸b│"
+  expect lane(screen(:larch_hill, "b++"), "Ada") == "▸Ada↗··▸bMeadow↘⌂"
+  expect lane(screen(:larch_hill, "1ab"), "Ada") == "▸Ada▏1LarchChair↘▏a✗▸b│"
 }
 
 test "a job that's never reached shows its delay" {
-  delayed = screen(1, "1ab+++")
+  delayed = screen(:larch_hill, "1ab+++")
   expect lane(delayed, "Ada").contains("✗▸b+15")
   expect delayed.contains("! 15:20 Home Run (a) fills again, as skiers can still reach Tea Hut.")
-  expect lane(screen(1, "1ab+++-"), "Ada").contains("✗▸b+10")
-  expect screen(1, "1ab+++---") == screen(1, "1ab")
-  expect screen(4, "1ab+c++d").contains("✗ ▏b+5▏c+10▸d ")
+  expect lane(screen(:larch_hill, "1ab+++-"), "Ada").contains("✗▸b+10")
+  expect screen(:larch_hill, "1ab+++---") == screen(:larch_hill, "1ab")
+  expect screen(:wrong_valley, "1ab+c++d").contains("✗ ▏b+5▏c+10▸d ")
 }
 
 test "a delay that the window's edge cuts off doesn't pass for a shorter one" {
   late = "1{"+".repeat(9)}ab+c++"
-  expect lane(screen(4, late), "Ada").ends_with("✗▏b+5▸c+10")
-  expect lane(screen(4, "{late}{left}"), "Ada").ends_with("✗▸b+5▏c…")
+  expect lane(screen(:wrong_valley, late), "Ada").ends_with("✗▏b+5▸c+10")
+  expect lane(screen(:wrong_valley, "{late}{left}"), "Ada").ends_with("✗▸b+5▏c…")
 }
 
 test "the keys rearrange the lanes" {
-  expect screen(1, "1ab[").contains("Everyone is home!")
-  expect screen(1, "1ab{left}]").contains("Everyone is home!")
-  expect screen(1, "1ab{left}{right}[").contains("Everyone is home!")
-  expect lane(screen(7, "{up}1"), "Cy").starts_with("▸Cy▸1")
-  expect screen(1, "1ba+++-").contains("Score 40")
-  expect screen(1, "1bax\x7fu").contains("Still to place: a\n")
-  expect lane(screen(3, "1{down}a{up}"), "Bo").contains("▏a")
+  expect screen(:larch_hill, "1ab[").contains("Everyone is home!")
+  expect screen(:larch_hill, "1ab{left}]").contains("Everyone is home!")
+  expect screen(:larch_hill, "1ab{left}{right}[").contains("Everyone is home!")
+  expect lane(screen(:three_valleys, "{up}1"), "Cy").starts_with("▸Cy▸1")
+  expect screen(:larch_hill, "1ba+++-").contains("Score 40")
+  expect screen(:larch_hill, "1bax\x7fu").contains("Still to place: a\n")
+  expect lane(screen(:twin_bowls, "1{down}a{up}"), "Bo").contains("▏a")
 }
 
 test "a job that's far past dusk is scrolled into sight" {
-  expect lane(screen(1, "1++++++b++++++a++++++"), "Ada").ends_with("·▸a")
+  expect lane(screen(:larch_hill, "1++++++b++++++a++++++"), "Ada").ends_with("·▸a")
 }
 
 test "stepping through a plan that runs far past dusk shows the clock, the lane and the trouble" {
-  shown = screen(1, "1++++++b++++++a++++++,,,,,,")
+  shown = screen(:larch_hill, "1++++++b++++++a++++++,,,,,,")
   expect ruler(shown).contains("▼") and lane(shown, "Ada").contains("▏1")
-  expect ruler(screen(2, "a{"+".repeat(13)}b{"+".repeat(13)}1+++++,,")).ends_with("!")
+  expect ruler(screen(:goat_rock, "a{"+".repeat(13)}b{"+".repeat(13)}1+++++,,")).ends_with("!")
 }
 
 test "a ruler that has scrolled shows no part of a time" {
-  expect not screen(1, "1++b++a++").contains("\n:05")
+  expect not screen(:larch_hill, "1++b++a++").contains("\n:05")
 }
 
 test "stepping shows what the patrollers are doing" {
-  expect screen(3, "1{down}2,,,").contains("▼ 15:15 Ada skis down a · Bo skis down b")
-  expect screen(1, "1ba,,,,.").contains("▼ 15:10 Ada sweeps b")
-  expect screen(1, "1ba\r").contains("▼ 15:35 Ada is home")
-  expect screen(1, "b\r").contains("▼ 15:10 Ada sweeps b")
-  expect screen(3, "{down}1ca").contains("▼ 15:25 Ada is home · Bo is stuck")
+  expect screen(:twin_bowls, "1{down}2,,,").contains("▼ 15:15 Ada skis down a · Bo skis down b")
+  expect screen(:larch_hill, "1ba,,,,.").contains("▼ 15:10 Ada sweeps b")
+  expect screen(:larch_hill, "1ba\r").contains("▼ 15:35 Ada is home")
+  expect screen(:larch_hill, "b\r").contains("▼ 15:10 Ada sweeps b")
+  expect screen(:twin_bowls, "{down}1ca").contains("▼ 15:25 Ada is home · Bo is stuck")
 }
 
 test "space plays the plan by itself" {
@@ -316,9 +319,10 @@ test "space plays the plan by itself" {
 
 test "the menu shows the best results, and each mountain keeps its plan" {
   expect after_typing("").contains("▸ Larch Hill          ☆☆☆")
-  expect screen(1, "1++baq").contains("▸ Larch Hill          ★★★  50")
-  expect screen(1, "1banq").contains("▸ Goat Rock") and screen(1, "1banq").contains("1 of")
-  expect screen(1, "1banaq{up}\r").contains("Score 30")
+  expect screen(:larch_hill, "1++baq").contains("▸ Larch Hill          ★★★  50")
+  expect screen(:larch_hill, "1banq").contains("▸ Goat Rock")
+    and screen(:larch_hill, "1banq").contains("1 of")
+  expect screen(:larch_hill, "1banaq{up}\r").contains("Score 30")
 }
 
 test "a window that's too small says so, and loses nothing" {
@@ -464,16 +468,18 @@ test "no keys break the screen, at any size" (choices: List<u8>, wider: u8, tall
 }
 
 test "a shadow is shown in the list and on the ruler, and explained when it catches a skier" {
-  expect screen(5, "").contains("North Face   run  10m   ◐15:35") and screen(5, "").contains("─◐a─")
-  expect screen(5, "1")
+  expect screen(:north_face, "").contains("North Face   run  10m   ◐15:35")
+    and screen(:north_face, "").contains("─◐a─")
+  expect screen(:north_face, "1")
     .contains("15:35 Shadow falls on North Face (a), and a skier could be on it.")
 }
 
 test "the known plan can be looked through, but not changed or scored" {
-  expect screen(1, "1S").contains("a known winning plan") and screen(1, "1SXb").contains("Score 50")
-  expect screen(1, "1S..").contains("▼ 15:10 Ada closes 1")
-  expect screen(1, "1S\r.q") == screen(1, "1")
-  expect screen(1, "Sqq").contains("0 of 24 stars")
+  expect screen(:larch_hill, "1S").contains("a known winning plan")
+    and screen(:larch_hill, "1SXb").contains("Score 50")
+  expect screen(:larch_hill, "1S..").contains("▼ 15:10 Ada closes 1")
+  expect screen(:larch_hill, "1S\r.q") == screen(:larch_hill, "1")
+  expect screen(:larch_hill, "Sqq").contains("0 of 24 stars")
 }
 
 test "the help opens over any screen, and goes back to it" {
@@ -483,7 +489,7 @@ test "the help opens over any screen, and goes back to it" {
 }
 
 test "no words are cut short on the smallest screen" {
-  shown = screen(each(1..=8), each("", "1", "2", "a", "1a2", "q", "S", "S.....", "?"))
+  shown = screen(each(eight.Name.all), each("", "1", "2", "a", "1a2", "q", "S", "S.....", "?"))
   expect not shown.replace("a b… 1 2…", "").contains("…")
 }
 
@@ -541,8 +547,8 @@ test "n goes to the grade's next number, and each number keeps its own plan and 
 }
 
 test "the eight are played as before, and n goes from the last to the first" {
-  expect screen(1, "1b++a").contains("Everyone is home! ★★★  Score 50. That's par.")
-  expect screen(8, "n").starts_with(" Larch Hill ")
+  expect screen(:larch_hill, "1b++a").contains("Everyone is home! ★★★  Score 50. That's par.")
+  expect screen(:last_chair_down, "n").starts_with(" Larch Hill ")
 }
 
 fn to_label(label: Label) -> Text { "{to_row(label.level)}#{label.number}\r" }
@@ -567,7 +573,7 @@ const ctrl_h = "\x08"
 
 test "Ctrl-H corrects a number, and removes a job" {
   expect chosen_row(after_typing("{to_row(:black)}#47{ctrl_h}2\r")) == "Black 42 ☆☆☆"
-  expect screen(1, "1b{ctrl_h}").contains("No trouble so far. Still to place: a b\n")
+  expect screen(:larch_hill, "1b{ctrl_h}").contains("No trouble so far. Still to place: a b\n")
 }
 
 test "on any screen, Ctrl-H does just what Backspace does" (seed: u64) {
@@ -728,34 +734,37 @@ test "a numbered mountain shows whole on the smallest screen, and can be won the
 
 // A hinted job is selected, so typing its keys leaves the same screen.
 test "H spells out a patroller's evening, and then isn't a step to undo" {
-  expect screen(1, "H") == screen(1, "1++") and lane(screen(1, "H"), "Ada").contains("··▸1")
-  expect screen(1, "H").contains("No trouble so far. Still to place: a b\n")
-  expect screen(1, "HH") == screen(1, "1++b") and screen(1, "HHH") == screen(1, "1++ba")
-  expect screen(1, "HHH").contains("Everyone is home! ★★★  Score 50. That's par.")
-  expect screen(1, "HHHH") == screen(1, "HHH")
-  expect screen(1, "HHHHu").contains("No trouble so far. Still to place: a\n")
+  expect screen(:larch_hill, "H") == screen(:larch_hill, "1++")
+    and lane(screen(:larch_hill, "H"), "Ada").contains("··▸1")
+  expect screen(:larch_hill, "H").contains("No trouble so far. Still to place: a b\n")
+  expect screen(:larch_hill, "HH") == screen(:larch_hill, "1++b")
+    and screen(:larch_hill, "HHH") == screen(:larch_hill, "1++ba")
+  expect screen(:larch_hill, "HHH").contains("Everyone is home! ★★★  Score 50. That's par.")
+  expect screen(:larch_hill, "HHHH") == screen(:larch_hill, "HHH")
+  expect screen(:larch_hill, "HHHHu").contains("No trouble so far. Still to place: a\n")
 }
 
 test "a hint mends a delay, and its score stays the best after an undo" {
-  expect screen(1, "1ba").contains("Score 30.")
-  expect screen(1, "1baH") == screen(1, "1++ba{left}{left}")
-  expect screen(1, "1baH").contains("Score 50.")
-  expect screen(1, "1baHu").contains("Score 30.") and screen(1, "1baHu").contains("best 50 ★★★")
+  expect screen(:larch_hill, "1ba").contains("Score 30.")
+  expect screen(:larch_hill, "1baH") == screen(:larch_hill, "1++ba{left}{left}")
+  expect screen(:larch_hill, "1baH").contains("Score 50.")
+  expect screen(:larch_hill, "1baHu").contains("Score 30.")
+    and screen(:larch_hill, "1baHu").contains("best 50 ★★★")
 }
 
 test "a hint follows the known plan, even when mine wins another way" {
-  expect screen(1, "1b++a").contains("Score 50.")
-  expect screen(1, "1b++aH")
+  expect screen(:larch_hill, "1b++a").contains("Score 50.")
+  expect screen(:larch_hill, "1b++aH")
     .contains("! 15:35 It's dusk, and a skier could still be on Home Run (a).")
-  expect screen(1, "1b++aHH") == screen(1, "1++ba{left}")
-  expect screen(1, "1b++aHH").contains("Score 50.")
+  expect screen(:larch_hill, "1b++aHH") == screen(:larch_hill, "1++ba{left}")
+  expect screen(:larch_hill, "1b++aHH").contains("Score 50.")
 }
 
 test "a hint is for the lane that has the cursor" {
-  expect screen(3, "{down}H") == screen(3, "{down}2")
-  expect screen(3, "{down}HH") == screen(3, "{down}2b+")
-  expect lane(screen(3, "{down}HH"), "Ada") == "Ada⌂│"
-  expect screen(3, "{down}HH{up}H") == screen(3, "{down}2b+{up}1+")
+  expect screen(:twin_bowls, "{down}H") == screen(:twin_bowls, "{down}2")
+  expect screen(:twin_bowls, "{down}HH") == screen(:twin_bowls, "{down}2b+")
+  expect lane(screen(:twin_bowls, "{down}HH"), "Ada") == "Ada⌂│"
+  expect screen(:twin_bowls, "{down}HH{up}H") == screen(:twin_bowls, "{down}2b+{up}1+")
 }
 
 test "hints win a numbered mountain, and leave the next one alone" {
@@ -786,7 +795,7 @@ test "H does nothing in the menu, the help or the known plan, and h is still a r
 
 // Neither has a column or a row to spare.
 test "the key hints and the help explain H, and show whole on the smallest screen" {
-  expect screen(1, "").lines().last()
+  expect screen(:larch_hill, "").lines().last()
     == " , . step  space play  enter outcome  H hint  S solution  n next  ? help  q menu"
   rows = after_typing("?").lines()
   expect rows.any(row => row.contains(" H  ") and row.contains("where this lane first differs"))

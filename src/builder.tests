@@ -1,3 +1,4 @@
+import ./edits
 import ./grade { max_number }
 import ./promises
 
@@ -44,7 +45,7 @@ fn described(stage: Puzzle) -> Text {
   })
 
   lanes = List.filled_by(area.patrollers.size, lane => {
-    stage.known_plan.lane(lane).map(job => "{".".repeat(job.wait)}{area.key(job.route)}").join("")
+    edits.lane_text(area, stage.known_plan.lane(lane))
   })
 
   (places + routes + lanes + ["{area.dusk} {stage.par}"]).join("\n")

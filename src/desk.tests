@@ -1,5 +1,6 @@
 import random
 import ./builder
+import ./edits { Change, Edit, lane_text }
 import ./eight
 import ./grade { Label }
 import ./mountain { Mountain }
@@ -16,16 +17,13 @@ fn Desk.press(edit self, key: Char) {
   @place(@stage.area.route_with_key(key) else panic("there's no such route"))
 }
 
-// Writes the lanes as `plan.written` reads them, with a ^ at the cursor.
+// Writes out each lane, with a ^ at the cursor.
 fn Desk.lanes(self) -> List<Text> {
-  List.filled_by(@stage.area.patrollers.size, lane => {
-    var line = ""
-    for position, job in @plan.lane(lane) {
-      if @cursor == Cursor { lane, passed: position } { line.add("^") }
-      line.add("{".".repeat(job.wait)}{@stage.area.key(job.route)}")
-    }
-
-    if @cursor == Cursor { lane, passed: @plan.lane(lane).size } { line + "^" } else { line }
+  area = @stage.area
+  List.filled_by(area.patrollers.size, lane => {
+    jobs = @plan.lane(lane)
+    if lane != @cursor.lane { return lane_text(area, jobs) }
+    "{lane_text(area, jobs[..@cursor.passed])}^{lane_text(area, jobs[@cursor.passed..])}"
   })
 }
 
@@ -99,40 +97,14 @@ test "playing stops at the first trouble, and an edit pauses it" {
   expect not work.is_playing()
 }
 
-type Step = Int where -1 <= it <= 1
-type RouteIndex = Int where 0 <= it <= 5
-
-type Action =
-  | place(RouteIndex)
-  | lane(Step)
-  | move(Step)
-  | reorder(Step)
-  | wait(Step)
-  | remove
-  | hint
-
-test "edits keep every job that wasn't removed, and undo retraces them" (actions: List<Action>) {
+test "edits keep every job that wasn't removed, and undo retraces them" (changes: List<Change>) {
   var work = with_jobs(:twin_bowls, ""), placed = Set<Int>(), history = List<List<Text>>()
-  for action in actions {
-    before = work.lanes()
-    match action {
-      :place(route) => {
-        work.place(route)
-        placed.add(route)
-      }
-      :lane(step) => work.change_lane(step)
-      :move(step) => work.move_cursor(step)
-      :reorder(step) => work.reorder(step)
-      :wait(step) => work.change_wait(step)
-      :remove => {
-        if work.selected() is some(job) { _ = placed.swap_remove(job.route) }
-        work.remove()
-      }
-      :hint => {
-        work.hint()
-        if work.selected() is some(job) { placed.add(job.route) }
-      }
-    }
+  for change in changes {
+    (before, was_selected) = (work.lanes(), work.selected())
+    edits.apply(edit work, :change(change))
+    if change is :place(route) { placed.add(route) }
+    if change is :hint and work.selected() is some(job) { placed.add(job.route) }
+    if change is :remove and was_selected is some(job) { _ = placed.swap_remove(job.route) }
 
     expect work.plan.jobs.map(job => Int(job.route)).sorted() == placed.keys().sorted()
     expect work.lanes().join("").count("^") == 1
@@ -147,24 +119,11 @@ test "edits keep every job that wasn't removed, and undo retraces them" (actions
   }
 }
 
-type Move = change(Action) | undo | clear
-
 // Starting from a win, a few changes can make another, which an empty desk would seldom reach.
-test "the best score is that of the best win that was ever on the desk" (moves: List<Move>) {
+test "the best score is that of the best win that was ever on the desk" (steps: List<Edit>) {
   var work = with_jobs(:larch_hill, "1ba"), best = 30
-  for move in moves {
-    match move {
-      :change(:place(route)) => work.place(route % 3)
-      :change(:lane(step)) => work.change_lane(step)
-      :change(:move(step)) => work.move_cursor(step)
-      :change(:reorder(step)) => work.reorder(step)
-      :change(:wait(step)) => work.change_wait(step)
-      :change(:remove) => work.remove()
-      :change(:hint) => work.hint()
-      :undo => work.undo()
-      :clear => work.clear()
-    }
-
+  for step in steps {
+    edits.apply(edit work, step)
     if play_out(work.stage.area, work.plan).verdict is :won(score) { best = max(best, score) }
     expect work.best == best
   }

@@ -1,34 +1,20 @@
+import ./edits { Edit, Step }
 import ./grade { max_number }
 
-type Step = Int where -1 <= it <= 1
-type RouteIndex = Int where 0 <= it <= 2
-type Edit = place(RouteIndex) | wait(Step) | undo | clear | solve
-
 // With so few numbers, the same mountains are often come back to.
-type Action = row(Step) | step(Step) | typed(Step) | next | change(Edit)
+type Action = row(Step) | step(Step) | typed(Step) | next | change(Edit) | solve
 type Actions = List<Action> where it.size <= 40
 
-fn apply(edit work: Desk, change: Edit) {
-  match change {
-    :place(route) => work.place(route)
-    :wait(step) => work.change_wait(step)
-    :undo => work.undo()
-    :clear => work.clear()
-    :solve => {
-      work.clear()
-      for job in copy work.stage.known_plan.jobs {
-        work.change_lane(job.lane - work.cursor.lane)
-        work.place(job.route)
-        work.change_wait(job.wait)
-      }
-    }
-  }
+// Does whatever an action does at a desk, which is nothing if it's for choosing a mountain.
+fn work_on(edit work: Desk, action: Action) {
+  if action is :change(made) { edits.apply(edit work, made) }
+  if action is :solve { edits.enter(edit work, copy work.stage.known_plan) }
 }
 
-// The model keeps each mountain's edits by its name, and makes them again on a new desk.
+// The model keeps each mountain's actions by its name, and takes them again on a new desk.
 test "a desk holds just what was done on its own mountain" (start: Grade, actions: Actions) {
   set_time_limit(120s)  // It builds a mountain at each step.
-  var state = Game.new(), edits = Map<Text, List<Edit>>()
+  var state = Game.new(), history = Map<Text, List<Action>>()
   var row = 8 + Int(start), numbers = [1, 1, 1]
   state.choose_next(row)
   for action in actions {
@@ -52,7 +38,7 @@ test "a desk holds just what was done on its own mountain" (start: Grade, action
         state.next_mountain()
         if row >= 8 { numbers[row - 8] = numbers[row - 8] % 9999 + 1 } else { row = (row + 1) % 8 }
       }
-      :change(change) => apply(edit state.desk(), change)
+      :change(_) | :solve => work_on(edit state.desk(), action)
     }
 
     var expected = if row < 8 {
@@ -61,9 +47,9 @@ test "a desk holds just what was done on its own mountain" (start: Grade, action
       Desk.new(builder.build(Label { level: Grade.all[row - 8], number: numbers[row - 8] }))
     }
 
-    edit made = edits.get_or_insert(expected.stage.area.name, [])
-    if action is :change(change) { made.push(change) }
-    for change in made { apply(edit expected, change) }
+    edit taken = history.get_or_insert(expected.stage.area.name, [])
+    taken.push(action)
+    for earlier in taken { work_on(edit expected, earlier) }
     expect state.desk() == expected
   }
 }
@@ -71,7 +57,7 @@ test "a desk holds just what was done on its own mountain" (start: Grade, action
 test "a best score stays with its own grade and number" {
   var state = Game.new()
   state.choose_next(8)
-  apply(edit state.desk(), :solve)
+  work_on(edit state.desk(), :solve)
   state.next_mountain()
   expect state.desk().best is none
   state.choose_next(1)

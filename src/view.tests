@@ -3,6 +3,7 @@ import random
 import extra/tui { Frame }
 import ./builder
 import ./chart { Chart }
+import ./edits
 import ./eight
 import ./evening { Trouble, play_out }
 import ./grade { Grade, Label }
@@ -119,14 +120,9 @@ fn choose_any(edit rng: random.Rng, edit state: Game) {
   state.choose_number(rng.between(1, 9999))
 }
 
-// Makes a plan on an empty desk, and leaves no job selected, so that the lanes don't scroll.
+// Makes a plan, and leaves no job selected, so that the lanes don't scroll.
 fn enter(edit work: Desk, jobs: Plan) {
-  for job in jobs.jobs {
-    work.change_lane(job.lane - work.cursor.lane)
-    work.place(job.route)
-    work.change_wait(job.wait)
-  }
-
+  edits.enter(edit work, jobs)
   work.move_cursor(-work.cursor.passed)
 }
 

@@ -2,20 +2,20 @@ import random
 import ./builder
 import ./eight
 import ./grade { Label }
-import ./promises
+import ./maps
 
 // Each side is as often near its least as far above it, so many of these are long and thin.
 fn any_sheet(edit rng: random.Rng) -> Chart {
   Chart {
-    columns: 45 + rng.below([4, 40, 400][rng.below(3)]),
-    rows: 14 + rng.below([4, 20, 200][rng.below(3)]),
+    columns: maps.smallest.columns + rng.below([4, 40, 400][rng.below(3)]),
+    rows: maps.smallest.rows + rng.below([4, 20, 200][rng.below(3)]),
   }
 }
 
 test "in any window, no route is drawn through another place's mark" (label: Label, seed: u64) {
   var rng = random.new(seed)
   for area in [builder.build(label).area, eight.any_one(edit rng).area] {
-    for _ in 0..20 { promises.expect_no_mark_crossed(area, any_sheet(edit rng)) }
+    for _ in 0..20 { maps.expect_no_mark_crossed(area, any_sheet(edit rng)) }
   }
 }
 

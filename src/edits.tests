@@ -1,7 +1,8 @@
-// What a player can do at a desk, for the tests to generate, apply and read back.
+// What a player can do at a desk, for the tests to generate, carry out and read back.
 import ./desk { Desk }
 import ./mountain { Mountain }
 import ./plan { Job, Plan }
+import ./puzzle { Puzzle }
 
 pub type Step = Int where -1 <= it <= 1
 
@@ -47,4 +48,23 @@ pub fn enter(edit work: Desk, jobs: Plan) {
 // Writes a lane's jobs as `plan.written` reads them, as in "..1ba".
 pub fn lane_text(area: Mountain, jobs: [Job]) -> Text {
   jobs.map(job => "{".".repeat(job.wait)}{area.key(job.route)}").join("")
+}
+
+// From an empty plan, asks for hints in each lane until they change nothing.
+pub fn expect_par_by_hints(stage: Puzzle) {
+  var work = Desk.new(stage), hints = 0
+  for lane in 0..stage.area.patrollers.size {
+    loop {
+      before = work.plan
+      work.hint()
+      if work.plan == before { break }
+      hints += 1
+      expect work.plan.jobs.size == hints
+    }
+
+    expect work.plan.lane(lane) == stage.known_plan.lane(lane)
+    work.change_lane(1)
+  }
+
+  expect work.evening().verdict == :won(stage.par) and work.best == stage.par
 }

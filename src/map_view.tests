@@ -4,17 +4,26 @@ import ./builder
 import ./eight
 import ./evening { play_out }
 import ./grade { Label }
+import ./maps { drawn, expect_nothing_hidden, smallest }
 import ./plan
-import ./promises { expect_nothing_hidden }
 import ./resort
 import ./samples
 import ./way_home
 
-fn map(name: eight.Name, lanes: [Str], tick: Size, size: (Int, Int) = (45, 14)) -> Text {
+fn frame_of(name: eight.Name, lanes: [Str], tick: Size, sheet: Chart = smallest) -> Frame {
   area = eight.named(name).area
-  var frame = Frame.new(size)
-  draw(edit frame, area, play_out(area, plan.written(area, lanes)), tick)
-  frame.text()
+  drawn(sheet, area, play_out(area, plan.written(area, lanes)), tick)
+}
+
+fn map(name: eight.Name, lanes: [Str], tick: Size, sheet: Chart = smallest) -> Text {
+  frame_of(name, lanes, tick, sheet).text()
+}
+
+fn any_sheet(edit rng: random.Rng, up_to: Chart) -> Chart {
+  Chart {
+    columns: rng.between(smallest.columns, up_to.columns),
+    rows: rng.between(smallest.rows, up_to.rows),
+  }
 }
 
 test "places show whether they could hold a skier, and whether that skier is stranded" {
@@ -32,28 +41,34 @@ test "a route shows its direction until it's shut, which a run with no gate neve
 }
 
 test "patrollers at the map's edge hide neither a run's shadow nor each other" {
-  expect map(:three_valleys, ["e"], 5, size: (47, 32)).contains("‡e×◐")
+  expect map(:three_valleys, ["e"], 5, Chart { columns: 47, rows: 32 }).contains("‡e×◐")
 
-  crowded = map(:three_valleys, ["e", "f", "4"], 5, size: (76, 43))
+  crowded = map(:three_valleys, ["e", "f", "4"], 5, Chart { columns: 76, rows: 43 })
   expect crowded.contains("A") and crowded.contains("B") and crowded.contains("C")
 }
 
 test "at any size, all of the writing is on the map, and none covers any other" {
-  size = each((45, 14), (105, 30), (200, 14), (45, 50))
+  sheet = each(
+    smallest,
+    Chart { columns: 105, rows: 30 },
+    Chart { ..smallest, columns: 200 },
+    Chart { ..smallest, rows: 50 },
+  )
+
   stage = eight.named(each(eight.Name.all))
   played = play_out(stage.area, stage.known_plan)
-  for tick in 0..=stage.area.dusk { expect_nothing_hidden(size, stage.area, played, tick) }
+  for tick in 0..=stage.area.dusk { expect_nothing_hidden(sheet, stage.area, played, tick) }
 }
 
 test "nothing is hidden, wherever the whole patrol goes together" (seed: u64) {
   set_time_limit(120s)  // It draws a large frame for each tick.
   var rng = random.new(seed)
-  size = (rng.between(45, 100), rng.between(14, 60))
+  sheet = any_sheet(edit rng, up_to: Chart { columns: 100, rows: 60 })
   stage = eight.any_one(edit rng)
   var played = play_out(stage.area, samples.near_miss(edit rng, stage))
   edit shifts = played.schedule.shifts
   shifts = List.filled(shifts.size, shifts[rng.below(shifts.size)])
-  for tick in 0..=stage.area.dusk { expect_nothing_hidden(size, stage.area, played, tick) }
+  for tick in 0..=stage.area.dusk { expect_nothing_hidden(sheet, stage.area, played, tick) }
 }
 
 data Glyph { char: Char, style: Style }
@@ -77,17 +92,16 @@ fn label(shown: [List<Glyph>], key: Char) -> (Color, Char) {
 }
 
 test "each place and route is shown as it is at that tick" (seed: u64) {
-  var rng = random.new(seed), frame = Frame.new((45, 14))
+  var rng = random.new(seed)
   stage = eight.any_one(edit rng)
   area = stage.area
   played = play_out(area, samples.near_miss(edit rng, stage))
   tick = rng.between(0, area.dusk)
-  draw(edit frame, area, played, tick)
 
-  (now, shown) = (played.snapshots[tick], glyphs(frame))
+  (now, shown) = (played.snapshots[tick], glyphs(drawn(smallest, area, played, tick)))
   has_way_home = way_home.places_with_way_home(area, now.stages)
   for index, place in area.places {
-    cell = Chart { columns: frame.columns, rows: frame.rows }.point(place).cell()
+    cell = smallest.point(place).cell()
     mark = shown[cell.row][cell.column].char
     expect (mark == '⌂') == (index == village)
     expect (mark == '○') == not now.at_place[index]
@@ -104,8 +118,7 @@ test "each place and route is shown as it is at that tick" (seed: u64) {
 }
 
 test "a patroller is drawn where they are, along a route or at a place" {
-  sheet = Chart { columns: 45, rows: 14 }
-  places = resort.larch_hill().places.map(place => sheet.point(place).cell().row)
+  places = resort.larch_hill().places.map(place => smallest.point(place).cell().row)
   (home, top, hut) = (places[0], places[1], places[2])
   rows = List.filled_by(7, tick => {
     map(:larch_hill, ["1.ba"], tick).lines().find_where(line => line.contains("A"))
@@ -132,10 +145,8 @@ test "a route's line thins out once it's empty" {
 }
 
 test "a shadow is on the map from the time that it falls" {
-  area = eight.named(:north_face).area
-  tick = each(0..=area.dusk)
-  var frame = Frame.new((45, 14))
-  draw(edit frame, area, play_out(area, plan.written(area, [""])), tick)
+  tick = each(0..=eight.named(:north_face).area.dusk)
+  frame = frame_of(:north_face, [""], tick)
   is_shaded =
     glyphs(frame).any(row => row.any(glyph => glyph.style.background == palette.map_shadow))
   expect is_shaded == (tick >= 7)
@@ -149,19 +160,17 @@ fn on_terminal(frame: Frame, support: ColorSupport) -> List<Glyph> {
 }
 
 test "an empty summit can be seen on a terminal with 16 colors" {
-  area = resort.larch_hill()
-  var frame = Frame.new((45, 14))
-  draw(edit frame, area, play_out(area, plan.written(area, ["1ba"])), 2)
+  frame = frame_of(:larch_hill, ["1ba"], 2)
   summit = on_terminal(frame, :ansi16).first_where(glyph => glyph.char == '○')
   expect summit is some(mark) and mark.style.color != mark.style.background
 }
 
 test "no writing or line is the color of its background, on any color terminal" (seed: u64) {
   var rng = random.new(seed)
-  var frame = Frame.new((rng.between(45, 160), rng.between(14, 40)))
+  sheet = any_sheet(edit rng, up_to: Chart { columns: 160, rows: 40 })
   stage = eight.any_one(edit rng)
   played = play_out(stage.area, samples.near_miss(edit rng, stage))
-  draw(edit frame, stage.area, played, rng.between(0, stage.area.dusk))
+  frame = drawn(sheet, stage.area, played, rng.between(0, stage.area.dusk))
   for support in [ColorSupport.ansi16, :ansi256, :true_color] {
     for glyph in on_terminal(frame, support) {
       is_scenery = glyph.char is ' ' | '▁'..='▇'
@@ -211,10 +220,8 @@ fn letters_of(shown: [Glyph], name: Str) -> List<Int> {
 }
 
 fn styles_of_knoll(tick: Size, support: ColorSupport) -> List<Style> {
-  area = eight.named(:wrong_valley).area
-  var frame = Frame.new((45, 15))
-  draw(edit frame, area, play_out(area, plan.written(area, ["2"])), tick)
-  shown = on_terminal(frame, support)
+  sheet = maps.beside_jobs(eight.named(:wrong_valley).area)
+  shown = on_terminal(frame_of(:wrong_valley, ["2"], tick, sheet), support)
   letters_of(shown, "Knoll").map(at => shown[at].style)
 }
 
@@ -256,11 +263,10 @@ test "writing that marks a trouble is easy to read, and stands out" (chosen: Lab
   var rng = random.new(seed)
   stage = if rng.below(2) == 0 { builder.build(chosen) } else { eight.any_one(edit rng) }
   area = stage.area
-  sheet = Chart { columns: rng.between(45, 100), rows: rng.between(14, 30) }
+  sheet = any_sheet(edit rng, up_to: Chart { columns: 100, rows: 30 })
   played = play_out(area, samples.any_plan(edit rng, area))
   for tick in [rng.below(area.dusk), area.dusk] {
-    var frame = Frame.new((sheet.columns, sheet.rows))
-    draw(edit frame, area, played, tick)
+    frame = drawn(sheet, area, played, tick)
     for support in [ColorSupport.ansi16, :ansi256, :true_color] {
       shown = on_terminal(frame, support)
       troubled = troubled_cells(shown, sheet, area, played.snapshots[tick])
@@ -275,7 +281,7 @@ test "writing that marks a trouble is easy to read, and stands out" (chosen: Lab
 
 test "a place's name doesn't run into a route's key" {
   area = builder.build(Label { level: :red, number: 202 }).area
-  for size in [(45, 15), (48, 15)] {
-    expect_nothing_hidden(size, area, play_out(area, plan.Plan.new()), 0)
+  for sheet in maps.on_smallest_screen(area) {
+    expect_nothing_hidden(sheet, area, play_out(area, plan.Plan.new()), 0)
   }
 }

@@ -1,7 +1,7 @@
+import ./edits
 import ./eight
 import ./evening { play_out }
 import ./plan { Plan }
-import ./promises
 
 test "every mountain's known plan wins three stars, and doing nothing loses" {
   for stage in puzzles {
@@ -12,7 +12,7 @@ test "every mountain's known plan wins three stars, and doing nothing loses" {
 }
 
 test "hints alone win every mountain at par" {
-  for stage in puzzles { promises.expect_par_by_hints(stage) }
+  for stage in puzzles { edits.expect_par_by_hints(stage) }
 }
 
 test "closing the way out of the wrong valley too soon strands a skier there" {

@@ -1,5 +1,6 @@
 import ./bends
 import ./eight
+import ./maps
 import ./promises
 import ./resort
 
@@ -15,7 +16,7 @@ test "terrain is all joined up, has a far valley, and can be drawn" (seed: u64, 
     }
 
     promises.expect_all_joined(area)
-    promises.expect_clear_routes(area)
+    maps.expect_clear_routes(area)
     return
   }
 }

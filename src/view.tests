@@ -2,15 +2,13 @@
 import random
 import extra/tui { Frame }
 import ./builder
-import ./chart { Chart }
 import ./edits
 import ./eight
 import ./evening { Trouble, play_out }
 import ./grade { Grade, Label }
-import ./map_view
+import ./maps
 import ./mountain { Mountain, clock_time }
 import ./plan { Job, Plan }
-import ./promises
 import ./puzzle { Puzzle }
 import ./samples
 
@@ -226,9 +224,7 @@ test "the map, the line, the ruler and the list of jobs agree with the evening" 
     }
   }
 
-  var map = Frame.new((45, 17 - area.patrollers.size))
-  map_view.draw(edit map, area, played, clock)
-  for row, line in map.text().lines() { expect shown.lines()[1 + row].starts_with(line) }
+  expect_map(shown, (0, 1), maps.drawn(maps.beside_jobs(area), area, played, clock))
 
   if jobs.jobs.is_empty() { return }  // The lesson is shown in place of the line.
   match played.verdict {
@@ -642,8 +638,9 @@ test "on Red 12 in a tall window, run a passes clear of Lynx, where run c ends" 
   shown = game.resize((80, 60))
   expect shown.contains("par 315  dusk 16:20")
 
-  (area, sheet) = (game.state.desk().stage.area, Chart { columns: 45, rows: 51 })
-  expect_map(shown, (0, 1), sheet, area, Plan.new())
+  area = game.state.desk().stage.area
+  sheet = maps.beside_jobs(area, window_rows: 60)
+  expect_map(shown, (0, 1), maps.drawn(sheet, area, play_out(area, Plan.new()), 0))
   for (key, names) in [('a', "Village Fox"), ('c', "Fox Lynx")] {
     route = area.routes[area.route_with_key(key) else panic("there's no such run")]
     cells = sheet.track(area, route).map(point => point.cell())
@@ -691,12 +688,10 @@ test "the hints and the help explain the numbered rows" {
 }
 
 // Checks that the map is on the screen whole, with its top left corner at this column and row.
-fn expect_map(shown: Str, corner: (Size, Size), sheet: Chart, area: Mountain, jobs: Plan) {
-  var map = Frame.new((sheet.columns, sheet.rows))
-  map_view.draw(edit map, area, play_out(area, jobs), 0)
+fn expect_map(shown: Str, corner: (Size, Size), map: Frame) {
   for row, line in map.text().lines() {
-    cells = shown.lines()[corner.1 + row].pad_end(80).char_list()[corner.0..][..sheet.columns]
-    expect cells == line.pad_end(sheet.columns).char_list()
+    cells = shown.lines()[corner.1 + row].pad_end(80).char_list()[corner.0..][..map.columns]
+    expect cells == line.pad_end(map.columns).char_list()
   }
 }
 
@@ -704,11 +699,11 @@ test "a numbered mountain shows whole on the smallest screen, and can be won the
   set_time_limit(120s)  // It draws a frame for each key.
   stage = builder.build(label)
   area = stage.area
-  maps = promises.smallest_maps(area)
+  unplanned = play_out(area, Plan.new())
   menu = after_typing(to_label(label))
   opened = after_typing("{to_label(label)}\r")
-  expect_map(menu, (32, 4), maps[0], area, Plan.new())
-  expect_map(opened, (0, 1), maps[1], area, Plan.new())
+  expect_map(menu, (32, 4), maps.drawn(maps.in_menu, area, unplanned, 0))
+  expect_map(opened, (0, 1), maps.drawn(maps.beside_jobs(area), area, unplanned, 0))
   for shown in [menu, opened] {
     expect shown.words().list().join(" ").contains(stage.lesson)
     expect not shown.replace("a b… 1 2…", "").contains("…")

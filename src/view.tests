@@ -1,6 +1,4 @@
-// A Session runs the view with no terminal.
 import random
-import extra/tui { Frame }
 import ./builder
 import ./edits
 import ./eight
@@ -10,35 +8,10 @@ import ./maps
 import ./mountain { Mountain, clock_time }
 import ./plan { Job, Plan }
 import ./puzzle { Puzzle }
+import ./reading { chosen_row, expect_map, has_words_cut_short, lane, ruler }
 import ./samples
-
-const up = "\x1b[A"
-const down = "\x1b[B"
-const right = "\x1b[C"
-const left = "\x1b[D"
-
-fn render(edit session: ui.Session, edit state: Game) -> Text {
-  session.render((edit provider) => with ui.View = edit provider { show(edit state) }).text()
-}
-
-fn after_typing(keys: Str) -> Text {
-  var state = Game.new(), session = ui.Session.new((80, 24))
-  session.send_keys(keys)
-  render(edit session, edit state)
-}
-
-// Returns the screen after these keys are typed on one of the eight.
-fn screen(name: eight.Name, keys: Str) -> Text { after_typing("{down.repeat(Int(name))}\r{keys}") }
-
-// Returns a patroller's lane, without its blanks and dashes.
-fn lane(shown: Str, name: Str) -> Text {
-  row = shown.lines().first_where(line => line.trim_prefix("▸").trim().starts_with(name))
-  (row else panic("there's no such lane")).replace(" ", "").replace("╌", "")
-}
-
-// Returns the ruler above the lanes, which ends at dusk.
-fn ruler(shown: Str) -> Text {
-  (shown.lines().first_where(line => line.contains("─┴─")) else panic("there's no ruler")).trim()
+import ./sitting {
+  Sitting, after_typing, down, known_keys, left, right, screen, to_grade, to_label, to_name, up,
 }
 
 test "a new mountain shows its jobs and its lesson" {
@@ -112,14 +85,8 @@ test "with every job placed, a skier who is still out comes before a patroller" 
   expect not ruler(screen(:larch_hill, "1+++ba,")).contains("!")
 }
 
-// Chooses one of the eight, or a numbered mountain.
-fn choose_any(edit rng: random.Rng, edit state: Game) {
-  state.choose_next(rng.below(state.desks.size + state.labels.size))
-  state.choose_number(rng.between(1, 9999))
-}
-
 // Makes a plan, and leaves no job selected, so that the lanes don't scroll.
-fn enter(edit work: Desk, jobs: Plan) {
+fn enter_unscrolled(edit work: Desk, jobs: Plan) {
   edits.enter(edit work, jobs)
   work.move_cursor(-work.cursor.passed)
 }
@@ -150,28 +117,25 @@ fn partial_near_miss(edit rng: random.Rng, stage: Puzzle) -> Plan {
 }
 
 test "with jobs still to place, the line and the ruler say who isn't home at dusk" (seed: u64) {
-  var rng = random.new(seed), state = Game.new()
-  state.choose_next(rng.below(state.desks.size))
-  partial = partial_plan(edit rng, state.desk().stage.area)
-  expect_told_who_is_out(edit state, partial)
+  var rng = random.new(seed), game = Sitting.new()
+  _ = game.press("{to_name(eight.Name.all[rng.below(eight.Name.all.size)])}\r")
+  partial = partial_plan(edit rng, game.state.desk().stage.area)
+  expect_told_who_is_out(edit game, partial)
 }
 
 test "they say so on a numbered mountain too" (label: Label, seed: u64) {
-  var rng = random.new(seed), state = Game.new()
-  state.choose_next(state.desks.size + Int(label.level))
-  state.choose_number(label.number)
-  partial = partial_near_miss(edit rng, state.desk().stage)
-  expect_told_who_is_out(edit state, partial)
+  var rng = random.new(seed), game = Sitting.new()
+  _ = game.press("{to_label(label)}\r")
+  partial = partial_near_miss(edit rng, game.state.desk().stage)
+  expect_told_who_is_out(edit game, partial)
 }
 
-fn expect_told_who_is_out(edit state: Game, partial: Plan) {
-  var session = ui.Session.new((80, 24))
-  state.screen = :planning
-  edit work = state.desk()
-  enter(edit work, partial)
+fn expect_told_who_is_out(edit game: Sitting, partial: Plan) {
+  edit work = game.state.desk()
+  enter_unscrolled(edit work, partial)
   (area, jobs, played) = (work.stage.area, work.plan.jobs, work.evening())
 
-  shown = render(edit session, edit state)
+  shown = game.shown()
   still_out = played.schedule.shifts.find_where(shift => {
     shift.progress is :stuck or shift.leg_at(area.dusk) is not none
   })
@@ -202,19 +166,25 @@ fn words_for(area: Mountain, trouble: Trouble) -> Text {
   }
 }
 
+// Opens one of the eight, or a numbered mountain.
+fn open_any(edit rng: random.Rng, edit game: Sitting) {
+  _ = game.press(down.repeat(rng.below(11)))
+  if game.state.label() is not none { _ = game.press("#{rng.between(1, 9999)}\r") }
+  _ = game.press("\r")
+}
+
 test "the map, the line, the ruler and the list of jobs agree with the evening" (seed: u64) {
-  var rng = random.new(seed), state = Game.new(), session = ui.Session.new((80, 24))
-  choose_any(edit rng, edit state)
-  state.screen = :planning
-  edit work = state.desk()
+  var rng = random.new(seed), game = Sitting.new()
+  open_any(edit rng, edit game)
+  edit work = game.state.desk()
   area = work.stage.area
   jobs = samples.near_miss(edit rng, work.stage)
-  enter(edit work, jobs)
+  enter_unscrolled(edit work, jobs)
   clock = rng.between(0, area.dusk)
   work.step_clock(clock)
   played = play_out(area, jobs)
 
-  shown = render(edit session, edit state)
+  shown = game.shown()
   for index, route in area.routes {
     dot = if played.snapshots[clock].is_occupied(index) { "●" } else { "○" }
     entry = shown.lines()[1 + index].cut_text("{dot} {area.key(index)} {route.name}").1
@@ -238,8 +208,8 @@ test "the map, the line, the ruler and the list of jobs agree with the evening" 
       if trouble is not :unfinished(_) and tick != clock {
         // The ruler's mark is where the clock's goes at that time.
         marked = ruler(shown).char_list().find('!')
-        state.desk().step_clock(tick - clock)
-        expect marked == ruler(render(edit session, edit state)).char_list().find('▼')
+        game.state.desk().step_clock(tick - clock)
+        expect marked == ruler(game.shown()).char_list().find('▼')
       }
     }
   }
@@ -298,12 +268,12 @@ test "stepping shows what the patrollers are doing" {
 }
 
 test "space plays the plan by itself" {
-  var state = Game.new(), session = ui.Session.new((80, 24)), clocks = List<Int>()
-  session.send_keys("\r1ba ")
+  var game = Sitting.new(), clocks = List<Int>()
+  _ = game.press("\r1ba ")
   for _ in 0..9 {
-    _ = render(edit session, edit state)
-    clocks.push(state.desk().clock)
-    session.advance(450ms)
+    clocks.push(game.state.desk().clock)
+    game.session.advance(450ms)
+    _ = game.shown()
   }
 
   expect clocks == [0, 1, 2, 3, 4, 5, 6, 7, 7]
@@ -318,39 +288,22 @@ test "the menu shows the best results, and each mountain keeps its plan" {
 }
 
 test "a window that's too small says so, and loses nothing" {
-  var state = Game.new(), session = ui.Session.new((80, 24))
-  session.send_keys("\r1ba")
-  _ = render(edit session, edit state)
-  session.resize(each((79, 24), (80, 23)))
-  expect render(edit session, edit state).contains("at least 80 by 24")
-  session.resize((80, 24))
-  expect render(edit session, edit state).contains("Score 30")
+  var game = Sitting.new()
+  _ = game.press("\r1ba")
+  expect game.resize(each((79, 24), (80, 23))).contains("at least 80 by 24")
+  expect game.resize((80, 24)).contains("Score 30")
 }
 
 test "q quits from a window that's too small" {
-  var state = Game.new(), session = ui.Session.new((79, 24))
-  session.send_keys("q")
-  _ = render(edit session, edit state)
-  expect session.has_quit()
+  var game = Sitting.new((79, 24))
+  _ = game.press("q")
+  expect game.session.has_quit()
 }
 
 const question = "Quit, and lose your plans and stars?"
 
-// A game that goes on from one batch of keys to the next, which it reads as main does.
-type Sitting { state: Game = Game.new(), session: ui.Session = ui.Session.new((80, 24)) }
-
-fn Sitting.press(edit self, keys: Str) -> Text {
-  @session.send_keys(keys, uses_alt: false)
-  render(edit @session, edit @state)
-}
-
-fn Sitting.resize(edit self, size: (Int, Int)) -> Text {
-  @session.resize(size)
-  @press("")
-}
-
 test "q asks before it loses my plans and stars, and only y quits" {
-  var game = Sitting {}
+  var game = Sitting.new()
   asked = game.press("\r1++baqq")
   expect not game.session.has_quit()
   expect asked.contains(question) and asked.contains("y quit  n q esc go back")
@@ -363,13 +316,13 @@ test "q asks before it loses my plans and stars, and only y quits" {
 }
 
 test "Alt-q asks too, and holding q down never quits" {
-  var game = Sitting {}
+  var game = Sitting.new()
   expect game.press("\r1++ba\x1bq").contains(question)
   expect game.press("q".repeat(10)).contains(question) and not game.session.has_quit()
 }
 
 test "q quits at once if I only looked" {
-  var game = Sitting {}
+  var game = Sitting.new()
   _ = game.press(each("", "\rSqq", "{up}{left}\rnq"))
   expect not game.session.has_quit()
   _ = game.press("q")
@@ -378,13 +331,13 @@ test "q quits at once if I only looked" {
 
 test "q asks about a mountain that I've left, a step to undo, or a best score alone" {
   red = to_label(Label { level: :red, number: 42 })
-  var game = Sitting {}
+  var game = Sitting.new()
   expect game.press("{each("{red}\r4n", "\r1X", "\r1bauuu")}qq").contains(question)
   expect not game.session.has_quit()
 }
 
 test "q asks in a window that's too small, and going back loses nothing" {
-  var game = Sitting {}
+  var game = Sitting.new()
   planned = game.press("\r1++ba")
   request = game.resize((70, 20))
   asked = game.press("q")
@@ -394,7 +347,7 @@ test "q asks in a window that's too small, and going back loses nothing" {
 }
 
 test "the question and its keys wrap to fit a tiny window" {
-  var game = Sitting {}
+  var game = Sitting.new()
   _ = game.press("\r1")
   _ = game.resize(each((40, 2), (20, 4), (10, 8)))
   expect game.press("q").words().list().join(" ") == "{question} y quit n q esc go back"
@@ -412,11 +365,11 @@ fn has_work(state: Game) -> Bool {
 test "whatever I do, q asks just when I have work to lose, and only y then quits" (seed: u64) {
   set_time_limit(120s)  // It draws a frame for each key.
   keys = "qqqqqq\x1b\r\ryn1aHuuXS? ".char_list().map(key => "{key}") + [up, left]
-  var rng = random.new(seed), game = Sitting {}
+  var rng = random.new(seed), game = Sitting.new()
   var shown = game.press("{down.repeat(rng.below(11))}\r"), before_asking = game.state
   for _ in 0..60 {
     if game.session.has_quit() {
-      game = Sitting {}
+      game = Sitting.new()
       shown = game.press("{down.repeat(rng.below(11))}\r{keys[rng.below(keys.size)]}")
     }
 
@@ -446,16 +399,15 @@ test "whatever I do, q asks just when I have work to lose, and only y then quits
 
 test "no keys break the screen, at any size" (choices: List<u8>, wider: u8, taller: u8) {
   set_time_limit(120s)  // It draws a frame for each key.
-  var state = Game.new(), session = ui.Session.new((80 + wider / 8, 24 + taller / 16))
-  session.send_keys("{down.repeat(Int(wider) % 11)}\r")
-  _ = render(edit session, edit state)
+  var game = Sitting.new((80 + wider / 8, 24 + taller / 16))
+  _ = game.press("{down.repeat(Int(wider) % 11)}\r")
   for choice in choices {
-    events = session.active_events()
-    session.send_event(events[choice % events.size])
-    session.advance(300ms)
-    _ = render(edit session, edit state)
-    if session.has_quit() { return }
-    expect state.desk().clock <= state.desk().stage.area.dusk
+    events = game.session.active_events()
+    game.session.send_event(events[choice % events.size])
+    game.session.advance(300ms)
+    _ = game.shown()
+    if game.session.has_quit() { return }
+    expect game.state.desk().clock <= game.state.desk().stage.area.dusk
   }
 }
 
@@ -482,39 +434,17 @@ test "the help opens over any screen, and goes back to it" {
 
 test "no words are cut short on the smallest screen" {
   shown = screen(each(eight.Name.all), each("", "1", "2", "a", "1a2", "q", "S", "S.....", "?"))
-  expect not shown.replace("a b… 1 2…", "").contains("…")
-}
-
-// Returns the keys that type in the known plan.
-fn known_keys(stage: Puzzle) -> Text {
-  var keys = ""
-  for patroller in 0..stage.area.patrollers.size {
-    for job in stage.known_plan.lane(patroller) {
-      keys.add("{stage.area.key(job.route)}{"+".repeat(job.wait)}")
-    }
-
-    keys.add(down)
-  }
-
-  keys
+  expect not has_words_cut_short(shown)
 }
 
 test "every mountain's par can be reached from the keyboard" {
   var keys = "\r"
-  for work in Game.new().desks { keys.add("{known_keys(work.stage)}n") }
+  for name in eight.Name.all { keys.add("{known_keys(eight.named(name))}n") }
   expect after_typing("{keys}q").contains("24 of 24 stars")
 }
 
-// Returns the menu's chosen row, without the map beside it.
-fn chosen_row(shown: Str) -> Text {
-  row = shown.lines().first_where(line => line.starts_with(" ▸ ")) else panic("no row is chosen")
-  row.char_list()[3..30].map(char => "{char}").join("").words().list().join(" ")
-}
-
-fn to_row(level: Grade) -> Text { down.repeat(8 + Int(level)) }
-
 test "three rows of numbered mountains come after the eight, and their numbers wrap round" {
-  blue = to_row(:blue)
+  blue = to_grade(:blue)
   expect chosen_row(after_typing(blue)) == "Blue 1 ☆☆☆"
   expect chosen_row(after_typing("{blue}{left}")) == "Blue 9999 ☆☆☆"
   back = "{blue}{left}{right}"
@@ -526,16 +456,16 @@ test "three rows of numbered mountains come after the eight, and their numbers w
 }
 
 test "n goes to the grade's next number, and each number keeps its own plan and undo" {
-  first = "{to_row(:blue)}\ra+"
+  first = "{to_grade(:blue)}\ra+"
   second = after_typing("{first}n")
-  expect second.starts_with(" Blue 2 ") and second == after_typing("{to_row(:blue)}{right}\r")
+  expect second.starts_with(" Blue 2 ") and second == after_typing("{to_grade(:blue)}{right}\r")
   expect after_typing("{first}nu") == second
   expect chosen_row(after_typing("{first}nuq")) == "Blue 2 ☆☆☆"
 
   again = after_typing("{first}nuq{left}\r")
   expect again.starts_with(" Blue 1 ") and again == after_typing(first)
   expect lane(again, "Ada").contains("·▸a")
-  expect after_typing("{first}nuq{left}\ru") == after_typing("{to_row(:blue)}\ra")
+  expect after_typing("{first}nuq{left}\ru") == after_typing("{to_grade(:blue)}\ra")
 }
 
 test "the eight are played as before, and n goes from the last to the first" {
@@ -543,16 +473,14 @@ test "the eight are played as before, and n goes from the last to the first" {
   expect screen(:last_chair_down, "n").starts_with(" Larch Hill ")
 }
 
-fn to_label(label: Label) -> Text { "{to_row(label.level)}#{label.number}\r" }
-
 test "# asks for a number, which can be corrected or canceled" {
-  typing = "{to_row(:red)}#47\x7f2"
+  typing = "{to_grade(:red)}#47\x7f2"
   expect after_typing(typing).contains("Which number, from 1 to 9999? 42_")
   shown = after_typing("{typing}\r")
   expect chosen_row(shown) == "Red 42 ☆☆☆"
     and shown.contains("Blue 1 ")
     and shown.contains("Black 1 ")
-  expect shown == after_typing("{to_row(:red)}{right.repeat(41)}")
+  expect shown == after_typing("{to_grade(:red)}{right.repeat(41)}")
   for keys in ["#0\r", "#\r", "#7\x1b", "#\x7f\r", "#00007\r", "#0042\r"] {
     expect after_typing("{typing}\r{keys}") == shown
   }
@@ -564,13 +492,13 @@ test "# asks for a number, which can be corrected or canceled" {
 const ctrl_h = "\x08"
 
 test "Ctrl-H corrects a number, and removes a job" {
-  expect chosen_row(after_typing("{to_row(:black)}#47{ctrl_h}2\r")) == "Black 42 ☆☆☆"
+  expect chosen_row(after_typing("{to_grade(:black)}#47{ctrl_h}2\r")) == "Black 42 ☆☆☆"
   expect screen(:larch_hill, "1b{ctrl_h}").contains("No trouble so far. Still to place: a b\n")
 }
 
 test "on any screen, Ctrl-H does just what Backspace does" (seed: u64) {
   set_time_limit(120s)  // It draws two frames for each key.
-  var rng = random.new(seed), usual = Sitting {}, other = Sitting {}
+  var rng = random.new(seed), usual = Sitting.new(), other = Sitting.new()
   start = "{up}{["\r1a", "#47", "\r1aqq"][rng.below(3)]}"
   expect usual.press(start) == other.press(start)
   for _ in 0..15 {
@@ -582,14 +510,14 @@ test "on any screen, Ctrl-H does just what Backspace does" (seed: u64) {
     event = events[rng.below(events.size)]
     usual.session.send_event(event)
     other.session.send_event(event)
-    expect usual.press("") == other.press("") and usual.state == other.state
+    expect usual.shown() == other.shown() and usual.state == other.state
     if usual.session.has_quit() { return }
   }
 }
 
 test "while a number is being asked for, other keys leave it alone" {
   keys = each("q", "a", "#", "-", up, down, left, right, "?q")
-  expect after_typing("{to_row(:red)}#4{keys}2\r") == after_typing("{to_row(:red)}#42\r")
+  expect after_typing("{to_grade(:red)}#4{keys}2\r") == after_typing("{to_grade(:red)}#42\r")
 }
 
 test "a numbered mountain is played and scored as the eight are, but isn't in their total" {
@@ -615,25 +543,17 @@ test "a numbered mountain is played and scored as the eight are, but isn't in th
 }
 
 test "a number gives the same mountain in any window, whatever was played before" {
-  var first = Game.new(), small = ui.Session.new((80, 24))
-  small.send_keys("{to_row(:black)}{left}\r")
-  shown = render(edit small, edit first)
-
-  var second = Game.new(), large = ui.Session.new((120, 40))
-  large.send_keys("\r1baq{up}{right.repeat(4)}")
-  expect chosen_row(render(edit large, edit second)) == "Black 5 ☆☆☆"
-  large.send_keys("#9999\r\r")
-  expect render(edit large, edit second).starts_with(" Black 9999 ")
-  expect first.desk().stage == second.desk().stage
-  large.resize((80, 24))
-  expect render(edit large, edit second) == shown
-
-  large.send_keys("n")
-  expect render(edit large, edit second).starts_with(" Black 1 ")
+  var first = Sitting.new(), second = Sitting.new((120, 40))
+  shown = first.press("{to_grade(:black)}{left}\r")
+  expect chosen_row(second.press("\r1baq{up}{right.repeat(4)}")) == "Black 5 ☆☆☆"
+  expect second.press("#9999\r\r").starts_with(" Black 9999 ")
+  expect first.state.desk().stage == second.state.desk().stage
+  expect second.resize((80, 24)) == shown
+  expect second.press("n").starts_with(" Black 1 ")
 }
 
 test "on Red 12 in a tall window, run a passes clear of Lynx, where run c ends" {
-  var game = Sitting {}
+  var game = Sitting.new()
   _ = game.press("{to_label(Label { level: :red, number: 12 })}\r")
   shown = game.resize((80, 60))
   expect shown.contains("par 315  dusk 16:20")
@@ -652,10 +572,9 @@ test "on Red 12 in a tall window, run a passes clear of Lynx, where run c ends" 
 test "on Black 7, no one edit of the known plan raises the best score" {
   label = Label { level: :black, number: 7 }
   stage = builder.build(label)
-  var state = Game.new(), session = ui.Session.new((80, 24))
-  session.send_keys("{to_label(label)}\r{known_keys(stage)}")
-  _ = render(edit session, edit state)
-  solved = state.desk()
+  var game = Sitting.new()
+  _ = game.press("{to_label(label)}\r{known_keys(stage)}")
+  solved = game.state.desk()
   expect solved.best == stage.par
 
   // Each edit is made on a copy of the desk, from each place that the cursor can be.
@@ -680,19 +599,11 @@ test "on Black 7, no one edit of the known plan raises the best score" {
 }
 
 test "the hints and the help explain the numbered rows" {
-  expect after_typing(to_row(each(Grade.all))).contains("←→ number  # type a number  enter play")
+  expect after_typing(to_grade(each(Grade.all))).contains("←→ number  # type a number  enter play")
   expect not after_typing("").contains("number")
   expect after_typing("{up}#").contains("0-9 type  backspace correct  enter accept  esc cancel")
   expect after_typing("?").contains("or the grade's next number; go back")
   expect after_typing("?").contains("Blue, Red or Black row: step its number; type it")
-}
-
-// Checks that the map is on the screen whole, with its top left corner at this column and row.
-fn expect_map(shown: Str, corner: (Size, Size), map: Frame) {
-  for row, line in map.text().lines() {
-    cells = shown.lines()[corner.1 + row].pad_end(80).char_list()[corner.0..][..map.columns]
-    expect cells == line.pad_end(map.columns).char_list()
-  }
 }
 
 test "a numbered mountain shows whole on the smallest screen, and can be won there" (label: Label) {
@@ -706,7 +617,7 @@ test "a numbered mountain shows whole on the smallest screen, and can be won the
   expect_map(opened, (0, 1), maps.drawn(maps.beside_jobs(area), area, unplanned, 0))
   for shown in [menu, opened] {
     expect shown.words().list().join(" ").contains(stage.lesson)
-    expect not shown.replace("a b… 1 2…", "").contains("…")
+    expect not has_words_cut_short(shown)
   }
 
   expect opened.starts_with(" {label.name()} ")
@@ -759,16 +670,15 @@ test "a hint is for the lane that has the cursor" {
 }
 
 test "hints win a numbered mountain, and leave the next one alone" {
-  var state = Game.new(), session = ui.Session.new((80, 24))
-  session.send_keys("{to_label(Label { level: :red, number: 42 })}\rHHHHHH{down}HHH")
-  expect render(edit session, edit state).contains("Everyone is home! ★★★  Score 255. That's par.")
-  work = state.desk()
+  var game = Sitting.new()
+  won = game.press("{to_label(Label { level: :red, number: 42 })}\rHHHHHH{down}HHH")
+  expect won.contains("Everyone is home! ★★★  Score 255. That's par.")
+  work = game.state.desk()
   lanes = [0, 1].map(lane => work.plan.lane(lane).map(job => "{work.stage.area.key(job.route)}"))
   expect lanes.map(keys => keys.join("")) == ["4e2d3c", "1ba"]
 
-  session.send_keys("n")
-  expect render(edit session, edit state).starts_with(" Red 43 ")
-  expect state.desk().plan.jobs.is_empty() and state.desk().best is none
+  expect game.press("n").starts_with(" Red 43 ")
+  expect game.state.desk().plan.jobs.is_empty() and game.state.desk().best is none
 }
 
 test "H does nothing in the menu, the help or the known plan, and h is still a run's key" {
@@ -777,11 +687,11 @@ test "H does nothing in the menu, the help or the known plan, and h is still a r
   expect after_typing("{chosen}{before}H") == after_typing("{chosen}{before}")
   expect after_typing("{chosen}{before}H{after}") == after_typing("{chosen}\r")
 
-  var state = Game.new(), session = ui.Session.new((80, 24))
-  session.send_keys("{chosen}H\rSHqh")
-  _ = render(edit session, edit state)
-  route = state.desk().stage.area.routes.find_where(run => run.name == "Woodcutter")
-  expect state.desk().plan.jobs == [Job { route: route else panic("it has no such run"), lane: 0 }]
+  var game = Sitting.new()
+  _ = game.press("{chosen}H\rSHqh")
+  work = game.state.desk()
+  route = work.stage.area.routes.find_where(run => run.name == "Woodcutter")
+  expect work.plan.jobs == [Job { route: route else panic("it has no such run"), lane: 0 }]
 }
 
 // Neither has a column or a row to spare.

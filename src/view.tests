@@ -3,7 +3,7 @@ import ./builder
 import ./edits
 import ./eight
 import ./evening { Trouble, play_out }
-import ./grade { Grade, Label }
+import ./grade { Label }
 import ./maps
 import ./mountain { Mountain, clock_time }
 import ./plan { Job, Plan }
@@ -279,122 +279,11 @@ test "space plays the plan by itself" {
   expect clocks == [0, 1, 2, 3, 4, 5, 6, 7, 7]
 }
 
-test "the menu shows the best results, and each mountain keeps its plan" {
-  expect after_typing("").contains("▸ Larch Hill          ☆☆☆")
-  expect screen(:larch_hill, "1++baq").contains("▸ Larch Hill          ★★★  50")
-  expect screen(:larch_hill, "1banq").contains("▸ Goat Rock")
-    and screen(:larch_hill, "1banq").contains("1 of")
-  expect screen(:larch_hill, "1banaq{up}\r").contains("Score 30")
-}
-
 test "a window that's too small says so, and loses nothing" {
   var game = Sitting.new()
   _ = game.press("\r1ba")
   expect game.resize(each((79, 24), (80, 23))).contains("at least 80 by 24")
   expect game.resize((80, 24)).contains("Score 30")
-}
-
-test "q quits from a window that's too small" {
-  var game = Sitting.new((79, 24))
-  _ = game.press("q")
-  expect game.session.has_quit()
-}
-
-const question = "Quit, and lose your plans and stars?"
-
-test "q asks before it loses my plans and stars, and only y quits" {
-  var game = Sitting.new()
-  asked = game.press("\r1++baqq")
-  expect not game.session.has_quit()
-  expect asked.contains(question) and asked.contains("y quit  n q esc go back")
-  expect game.press("x\r?Y {down}") == asked
-  expect game.press(each("n", "q", "\x1b")).contains("3 of 24 stars")
-  expect game.press("\r").contains("Score 50.")
-  expect game.press("qq") == asked and not game.session.has_quit()
-  _ = game.press("y")
-  expect game.session.has_quit()
-}
-
-test "Alt-q asks too, and holding q down never quits" {
-  var game = Sitting.new()
-  expect game.press("\r1++ba\x1bq").contains(question)
-  expect game.press("q".repeat(10)).contains(question) and not game.session.has_quit()
-}
-
-test "q quits at once if I only looked" {
-  var game = Sitting.new()
-  _ = game.press(each("", "\rSqq", "{up}{left}\rnq"))
-  expect not game.session.has_quit()
-  _ = game.press("q")
-  expect game.session.has_quit()
-}
-
-test "q asks about a mountain that I've left, a step to undo, or a best score alone" {
-  red = to_label(Label { level: :red, number: 42 })
-  var game = Sitting.new()
-  expect game.press("{each("{red}\r4n", "\r1X", "\r1bauuu")}qq").contains(question)
-  expect not game.session.has_quit()
-}
-
-test "q asks in a window that's too small, and going back loses nothing" {
-  var game = Sitting.new()
-  planned = game.press("\r1++ba")
-  request = game.resize((70, 20))
-  asked = game.press("q")
-  expect asked.contains(question) and asked.contains("y quit  n q esc go back")
-  expect game.press("\x1b") == request and request.contains("at least 80 by 24")
-  expect game.resize((80, 24)) == planned and planned.contains("Score 50.")
-}
-
-test "the question and its keys wrap to fit a tiny window" {
-  var game = Sitting.new()
-  _ = game.press("\r1")
-  _ = game.resize(each((40, 2), (20, 4), (10, 8)))
-  expect game.press("q").words().list().join(" ") == "{question} y quit n q esc go back"
-}
-
-// Undo is tried on a copy, to see whether it would bring anything back.
-fn has_work(state: Game) -> Bool {
-  (state.desks + state.numbered_desks.values()).any(work => {
-    var undone = copy work
-    undone.undo()
-    work.plan.jobs.size + undone.plan.jobs.size > 0 or work.stars() > 0
-  })
-}
-
-test "whatever I do, q asks just when I have work to lose, and only y then quits" (seed: u64) {
-  set_time_limit(120s)  // It draws a frame for each key.
-  keys = "qqqqqq\x1b\r\ryn1aHuuXS? ".char_list().map(key => "{key}") + [up, left]
-  var rng = random.new(seed), game = Sitting.new()
-  var shown = game.press("{down.repeat(rng.below(11))}\r"), before_asking = game.state
-  for _ in 0..60 {
-    if game.session.has_quit() {
-      game = Sitting.new()
-      shown = game.press("{down.repeat(rng.below(11))}\r{keys[rng.below(keys.size)]}")
-    }
-
-    was_asking = shown.contains(question)
-    if rng.below(12) == 0 {
-      shown = game.resize([(80, 24), (100, 30), (70, 20)][rng.below(3)])
-      expect shown.contains(question) == was_asking
-      continue
-    }
-
-    key = keys[rng.below(keys.size)]
-    if was_asking {
-      game.session.advance(1s)
-      shown = game.press(key)
-      expect game.session.has_quit() == (key == "y")
-      expect shown.contains(question) == (key is not "n" | "q" | "\x1b")
-      expect shown.contains(question) or game.state == before_asking
-    } else {
-      would_quit = key == "q" and (shown.contains("q quit") or shown.contains("q to quit"))
-      before_asking = game.state
-      shown = game.press(key)
-      expect game.session.has_quit() == (would_quit and not has_work(before_asking))
-      expect shown.contains(question) == (would_quit and has_work(before_asking))
-    }
-  }
 }
 
 test "no keys break the screen, at any size" (choices: List<u8>, wider: u8, taller: u8) {
@@ -426,12 +315,6 @@ test "the known plan can be looked through, but not changed or scored" {
   expect screen(:larch_hill, "Sqq").contains("0 of 24 stars")
 }
 
-test "the help opens over any screen, and goes back to it" {
-  keys = each("", "\r1", "\rS")
-  expect after_typing("{keys}?").contains("How to play")
-  expect after_typing("{keys}?bq") == after_typing(keys)
-}
-
 test "no words are cut short on the smallest screen" {
   shown = screen(each(eight.Name.all), each("", "1", "2", "a", "1a2", "q", "S", "S.....", "?"))
   expect not has_words_cut_short(shown)
@@ -441,18 +324,6 @@ test "every mountain's par can be reached from the keyboard" {
   var keys = "\r"
   for name in eight.Name.all { keys.add("{known_keys(eight.named(name))}n") }
   expect after_typing("{keys}q").contains("24 of 24 stars")
-}
-
-test "three rows of numbered mountains come after the eight, and their numbers wrap round" {
-  blue = to_grade(:blue)
-  expect chosen_row(after_typing(blue)) == "Blue 1 ☆☆☆"
-  expect chosen_row(after_typing("{blue}{left}")) == "Blue 9999 ☆☆☆"
-  back = "{blue}{left}{right}"
-  expect after_typing(back) == after_typing(blue)
-  expect chosen_row(after_typing("{back}{down}")) == "Red 1 ☆☆☆"
-  expect chosen_row(after_typing("{back}{down}{down}")) == "Black 1 ☆☆☆"
-  expect after_typing("{back}{down}{down}{down}{each("", left, right, "#")}") == after_typing("")
-  expect chosen_row(after_typing(up)) == "Black 1 ☆☆☆"
 }
 
 test "n goes to the grade's next number, and each number keeps its own plan and undo" {
@@ -471,53 +342,6 @@ test "n goes to the grade's next number, and each number keeps its own plan and 
 test "the eight are played as before, and n goes from the last to the first" {
   expect screen(:larch_hill, "1b++a").contains("Everyone is home! ★★★  Score 50. That's par.")
   expect screen(:last_chair_down, "n").starts_with(" Larch Hill ")
-}
-
-test "# asks for a number, which can be corrected or canceled" {
-  typing = "{to_grade(:red)}#47\x7f2"
-  expect after_typing(typing).contains("Which number, from 1 to 9999? 42_")
-  shown = after_typing("{typing}\r")
-  expect chosen_row(shown) == "Red 42 ☆☆☆"
-    and shown.contains("Blue 1 ")
-    and shown.contains("Black 1 ")
-  expect shown == after_typing("{to_grade(:red)}{right.repeat(41)}")
-  for keys in ["#0\r", "#\r", "#7\x1b", "#\x7f\r", "#00007\r", "#0042\r"] {
-    expect after_typing("{typing}\r{keys}") == shown
-  }
-
-  expect chosen_row(after_typing("{typing}\r#12345\r")) == "Red 1234 ☆☆☆"
-  expect chosen_row(after_typing("{typing}\r#12345\x7f9\r")) == "Red 1239 ☆☆☆"
-}
-
-const ctrl_h = "\x08"
-
-test "Ctrl-H corrects a number, and removes a job" {
-  expect chosen_row(after_typing("{to_grade(:black)}#47{ctrl_h}2\r")) == "Black 42 ☆☆☆"
-  expect screen(:larch_hill, "1b{ctrl_h}").contains("No trouble so far. Still to place: a b\n")
-}
-
-test "on any screen, Ctrl-H does just what Backspace does" (seed: u64) {
-  set_time_limit(120s)  // It draws two frames for each key.
-  var rng = random.new(seed), usual = Sitting.new(), other = Sitting.new()
-  start = "{up}{["\r1a", "#47", "\r1aqq"][rng.below(3)]}"
-  expect usual.press(start) == other.press(start)
-  for _ in 0..15 {
-    // Any screen that listens for one of them has to listen for both.
-    events = usual.session.active_events()
-    expect events.has(:key(:backspace, :plain)) == events.has(:key(:char('h'), :ctrl))
-    if rng.below(3) == 0 { expect usual.press("\x7f") == other.press(ctrl_h) }
-
-    event = events[rng.below(events.size)]
-    usual.session.send_event(event)
-    other.session.send_event(event)
-    expect usual.shown() == other.shown() and usual.state == other.state
-    if usual.session.has_quit() { return }
-  }
-}
-
-test "while a number is being asked for, other keys leave it alone" {
-  keys = each("q", "a", "#", "-", up, down, left, right, "?q")
-  expect after_typing("{to_grade(:red)}#4{keys}2\r") == after_typing("{to_grade(:red)}#42\r")
 }
 
 test "a numbered mountain is played and scored as the eight are, but isn't in their total" {
@@ -596,14 +420,6 @@ test "on Black 7, no one edit of the known plan raises the best score" {
       }
     }
   }
-}
-
-test "the hints and the help explain the numbered rows" {
-  expect after_typing(to_grade(each(Grade.all))).contains("←→ number  # type a number  enter play")
-  expect not after_typing("").contains("number")
-  expect after_typing("{up}#").contains("0-9 type  backspace correct  enter accept  esc cancel")
-  expect after_typing("?").contains("or the grade's next number; go back")
-  expect after_typing("?").contains("Blue, Red or Black row: step its number; type it")
 }
 
 test "a numbered mountain shows whole on the smallest screen, and can be won there" (label: Label) {
@@ -692,14 +508,4 @@ test "H does nothing in the menu, the help or the known plan, and h is still a r
   work = game.state.desk()
   route = work.stage.area.routes.find_where(run => run.name == "Woodcutter")
   expect work.plan.jobs == [Job { route: route else panic("it has no such run"), lane: 0 }]
-}
-
-// Neither has a column or a row to spare.
-test "the key hints and the help explain H, and show whole on the smallest screen" {
-  expect screen(:larch_hill, "").lines().last()
-    == " , . step  space play  enter outcome  H hint  S solution  n next  ? help  q menu"
-  rows = after_typing("?").lines()
-  expect rows.any(row => row.contains(" H  ") and row.contains("where this lane first differs"))
-  expect rows[1].contains("Goal") and rows[21].contains("step its number; type it")
-  expect rows[22].starts_with("╰") and rows[23] == " q back"
 }

@@ -1,5 +1,7 @@
 import random
 import ./eight
+import ./reading { lane, ruler }
+import ./sitting { left, screen }
 
 // Some of these plans end long after dusk, and any job of the last lane to be edited is selected.
 fn any_desk(edit rng: random.Rng) -> Desk {
@@ -24,6 +26,55 @@ fn drawn_rows(work: Desk, columns: Int) -> List<Text> {
 
 fn column_of(row: Str, word: Str) -> Int {
   row[..row.find_bytes(word) else panic("{word} isn't shown")].char_count()
+}
+
+// Returns the minutes of delay that a player would read for a job, from the dots before it or the
+// number after it. That's none if the job is out of sight, or says that it's cut short.
+fn shown_delay(row: Str, key: Char) -> Int? {
+  (before, rest) = row.replace("▸{key}", "▏{key}").cut_text("▏{key}")
+  label = (try rest).cut_text("▏").0.cut_text("▸").0.cut_text("│").0.cut(' ').0
+  if label.ends_with("…") { return none }
+  if label.starts_with("+") {
+    return label[1..].to_int() else panic("{label} isn't a delay")
+  }
+
+  chars = before.char_list()
+  start = chars.find_last_where(char => char is not '·' | ' ') else 0
+  5 * chars[start..].count(char => char == '·')
+}
+
+test "a lane shows travel, waits and jobs" {
+  expect lane(screen(:larch_hill, "b++"), "Ada") == "▸Ada↗··▸bMeadow↘⌂"
+  expect lane(screen(:larch_hill, "1ab"), "Ada") == "▸Ada▏1LarchChair↘▏a✗▸b│"
+}
+
+test "a job that's never reached shows its delay" {
+  delayed = screen(:larch_hill, "1ab+++")
+  expect lane(delayed, "Ada").contains("✗▸b+15")
+  expect delayed.contains("! 15:20 Home Run (a) fills again, as skiers can still reach Tea Hut.")
+  expect lane(screen(:larch_hill, "1ab+++-"), "Ada").contains("✗▸b+10")
+  expect screen(:larch_hill, "1ab+++---") == screen(:larch_hill, "1ab")
+  expect screen(:wrong_valley, "1ab+c++d").contains("✗ ▏b+5▏c+10▸d ")
+}
+
+test "a delay that the window's edge cuts off doesn't pass for a shorter one" {
+  late = "1{"+".repeat(9)}ab+c++"
+  expect lane(screen(:wrong_valley, late), "Ada").ends_with("✗▏b+5▸c+10")
+  expect lane(screen(:wrong_valley, "{late}{left}"), "Ada").ends_with("✗▸b+5▏c…")
+}
+
+test "a job that's far past dusk is scrolled into sight" {
+  expect lane(screen(:larch_hill, "1++++++b++++++a++++++"), "Ada").ends_with("·▸a")
+}
+
+test "stepping through a plan that runs far past dusk shows the clock, the lane and the trouble" {
+  shown = screen(:larch_hill, "1++++++b++++++a++++++,,,,,,")
+  expect ruler(shown).contains("▼") and lane(shown, "Ada").contains("▏1")
+  expect ruler(screen(:goat_rock, "a{"+".repeat(13)}b{"+".repeat(13)}1+++++,,")).ends_with("!")
+}
+
+test "a ruler that has scrolled shows no part of a time" {
+  expect not screen(:larch_hill, "1++b++a++").contains("\n:05")
 }
 
 test "after an edit, the selected job is in sight, and each time is whole" (seed: u64) {
@@ -67,21 +118,6 @@ test "while the clock is moved, the whole evening is shown, each thing at its ti
       }
     }
   }
-}
-
-// Returns the minutes of delay that a player would read for a job, from the dots before it or the
-// number after it. That's none if the job is out of sight, or says that it's cut short.
-fn shown_delay(row: Str, key: Char) -> Int? {
-  (before, rest) = row.replace("▸{key}", "▏{key}").cut_text("▏{key}")
-  label = (try rest).cut_text("▏").0.cut_text("▸").0.cut_text("│").0.cut(' ').0
-  if label.ends_with("…") { return none }
-  if label.starts_with("+") {
-    return label[1..].to_int() else panic("{label} isn't a delay")
-  }
-
-  chars = before.char_list()
-  start = chars.find_last_where(char => char is not '·' | ' ') else 0
-  5 * chars[start..].count(char => char == '·')
 }
 
 test "every job's delay can be read when it's selected, and none is ever misread" (seed: u64) {

@@ -92,6 +92,7 @@ test "a win shows its score and stars" {
   expect screen(:larch_hill, "1ba")
     .contains("Everyone is home! ★☆☆  Score 30. Sweep later to reach 50.")
   expect screen(:larch_hill, "1+=ba").contains("Everyone is home! ★★★  Score 50. That's par.")
+  expect screen(:larch_hill, "1b++a").contains("Everyone is home! ★★★  Score 50. That's par.")
   expect screen(:larch_hill, "1baX").contains("best 30 ★☆☆")
 }
 

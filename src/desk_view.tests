@@ -1,7 +1,7 @@
 // Making a plan, moving the clock and looking at the known plan, from the keyboard.
 import ./eight
 import ./reading { lane }
-import ./sitting { Sitting, after_typing, down, known_keys, left, right, screen, up }
+import ./sitting { Sitting, after_typing, delete, down, known_keys, left, right, screen, up }
 
 test "a new mountain shows its jobs and its lesson" {
   expect screen(:larch_hill, "").contains("1 Larch Chair  lift 10m")
@@ -20,9 +20,20 @@ test "the keys rearrange the lanes" {
   expect lane(screen(:twin_bowls, "1{down}a{up}"), "Bo").contains("▏a")
 }
 
+test "Delete removes the selected job, but not the best score, and u brings it back" {
+  shown = screen(:larch_hill, "1ba{left}{delete}")
+  expect lane(shown, "Ada") == "▸Ada▸1LarchChair↘▏a⌂│"
+  expect shown.contains("! 15:20 Home Run (a) fills again, as skiers can still reach Tea Hut.")
+  expect shown.contains("best 30 ★☆☆")
+
+  undone = screen(:larch_hill, "1ba{left}{delete}u")
+  expect undone.contains("Score 30.") and lane(undone, "Ada").contains("▸b")
+}
+
 test "stepping shows what the patrollers are doing" {
   expect screen(:twin_bowls, "1{down}2,,,").contains("▼ 15:15 Ada skis down a · Bo skis down b")
   expect screen(:larch_hill, "1ba,,,,.").contains("▼ 15:10 Ada sweeps b")
+  expect screen(:larch_hill, "b,,,,").contains("▼ 15:00 Ada rides 1")
   expect screen(:larch_hill, "1ba\r").contains("▼ 15:35 Ada is home")
   expect screen(:larch_hill, "b\r").contains("▼ 15:10 Ada sweeps b")
   expect screen(:twin_bowls, "{down}1ca").contains("▼ 15:25 Ada is home · Bo is stuck")
@@ -46,6 +57,15 @@ test "the known plan can be looked through, but not changed or scored" {
   expect screen(:larch_hill, "1S..").contains("▼ 15:10 Ada closes 1")
   expect screen(:larch_hill, "1S\r.q") == screen(:larch_hill, "1")
   expect screen(:larch_hill, "Sqq").contains("0 of 24 stars")
+}
+
+test "the arrows select in the known plan, n does nothing there, and Esc or S goes back" {
+  var game = Sitting.new()
+  mine = game.press("\r1b")
+  known = game.press("S{right}{right}")
+  expect lane(known, "Ada").contains("▸b") and known.contains("▼ 15:30 Ada sweeps a")
+  expect game.press("n") == known
+  expect game.press(each("\x1b", "S")) == mine
 }
 
 test "every mountain's par can be reached from the keyboard" {

@@ -8,6 +8,12 @@ test "the help opens over any screen, and goes back to it" {
   expect after_typing("{keys}?bq") == after_typing(keys)
 }
 
+test "Enter, Esc and ? close the help too, and do nothing to the screen behind it" {
+  planned = screen(:larch_hill, "1b")
+  expect screen(:larch_hill, "1b?{each("\r", "\x1b", "?")}") == planned
+  expect planned.contains("▼ 15:20")
+}
+
 test "the hints and the help explain the numbered rows" {
   expect after_typing(to_grade(each(Grade.all))).contains("←→ number  # type a number  enter play")
   expect not after_typing("").contains("number")

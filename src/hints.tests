@@ -39,6 +39,13 @@ test "a hint is for the lane that has the cursor" {
   expect screen(:twin_bowls, "{down}HH{up}H") == screen(:twin_bowls, "{down}2b+{up}1+")
 }
 
+test "a right hint can show a trouble, which the jobs still to come cure" {
+  expect screen(:twin_bowls, "HH")
+    .contains("! 15:45 Castor (a) fills again, as skiers can still reach The Twins.")
+  expect screen(:twin_bowls, "HHH{down}HHH")
+    .contains("Everyone is home! ★★★  Score 175. That's par.")
+}
+
 test "hints win a numbered mountain, and leave the next one alone" {
   var game = Sitting.new()
   won = game.press("{to_label(Label { level: :red, number: 42 })}\rHHHHHH{down}HHH")

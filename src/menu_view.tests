@@ -1,6 +1,6 @@
 // The menu's rows, and choosing a number.
 import ./reading { chosen_row }
-import ./sitting { after_typing, down, left, right, screen, to_grade, up }
+import ./sitting { Sitting, after_typing, down, left, right, screen, to_grade, up }
 
 test "the menu shows the best results, and each mountain keeps its plan" {
   expect after_typing("").contains("▸ Larch Hill          ☆☆☆")
@@ -8,6 +8,13 @@ test "the menu shows the best results, and each mountain keeps its plan" {
   expect screen(:larch_hill, "1banq").contains("▸ Goat Rock")
     and screen(:larch_hill, "1banq").contains("1 of")
   expect screen(:larch_hill, "1banaq{up}\r").contains("Score 30")
+}
+
+test "two stars show on a mountain's row, and in the total" {
+  var game = Sitting.new()
+  expect game.press("\r1+ba+").contains("Everyone is home! ★★☆  Score 45. Sweep later to reach 50.")
+  menu = game.press("q")
+  expect menu.contains("▸ Larch Hill          ★★☆  45") and menu.contains(" 2 of 24 stars")
 }
 
 test "three rows of numbered mountains come after the eight, and their numbers wrap round" {

@@ -6,7 +6,7 @@ import ./maps
 import ./mountain { clock_time }
 import ./plan { Plan }
 import ./reading { chosen_row, expect_map, has_words_cut_short, lane, ruler }
-import ./sitting { Sitting, after_typing, known_keys, left, right, to_grade, to_label, up }
+import ./sitting { Sitting, after_typing, down, known_keys, left, right, to_grade, to_label, up }
 
 test "a numbered mountain is played and scored as the eight are, but isn't in their total" {
   label = Label { level: :red, number: 42 }
@@ -28,6 +28,15 @@ test "a numbered mountain is played and scored as the eight are, but isn't in th
   expect after_typing("{won}q").contains(" 0 of 24 stars")
   expect after_typing("{won}q{up}").contains("Red 42              ★★★ {stage.par}")
   expect chosen_row(after_typing("{won}nq")) == "Red 43 ☆☆☆"
+}
+
+test "on Blue 9, a clever plan beats par" {
+  var game = Sitting.new()
+  won = game.press("{to_label(Label { level: :blue, number: 9 })}\rc++++++{down}12++a3b")
+  expect won.contains("Everyone is home! ★★★  Score 140. That beats par!")
+  expect won.contains("best 140 ★★★  par 120")
+  menu = game.press("q")
+  expect chosen_row(menu) == "Blue 9 ★★★ 140" and menu.contains(" 0 of 24 stars")
 }
 
 test "n goes to the grade's next number, and each number keeps its own plan and undo" {

@@ -10,6 +10,7 @@ pub const up = "\x1b[A"
 pub const down = "\x1b[B"
 pub const right = "\x1b[C"
 pub const left = "\x1b[D"
+pub const delete = "\x1b[3~"
 
 // A game that goes on from one batch of keys to the next, which it reads as main does.
 pub data Sitting { state: Game, session: ui.Session }

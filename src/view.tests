@@ -14,6 +14,18 @@ test "a window that's too small says so, and loses nothing" {
   expect game.resize((80, 24)).contains("Score 30")
 }
 
+test "the question covers the request for room, which covers the help, which covers the plan" {
+  var game = Sitting.new()
+  planned = game.press("\r1b")
+  explained = game.press("?")
+  request = game.resize((70, 20))
+  expect game.press("?\r\x1b") == request and request.contains("at least 80 by 24")
+  expect game.press("q").contains("Quit, and lose")
+  expect game.resize((80, 24)).contains("Quit, and lose")
+  expect game.press("?n") == explained and explained.contains("How to play")
+  expect game.press("q") == planned
+}
+
 test "no keys break the screen, at any size" (choices: List<u8>, wider: u8, taller: u8) {
   set_time_limit(120s)  // It draws a frame for each key.
   var game = Sitting.new((80 + wider / 8, 24 + taller / 16))

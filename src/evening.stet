@@ -22,58 +22,46 @@ pub type Verdict = won(score: Int) | lost(tick: Size, trouble: Trouble)
 pub data Evening { schedule: Schedule, snapshots: List<Snapshot>, verdict: Verdict }
 
 pub fn play_out(area: Mountain, jobs: Plan) -> Evening {
+  // The evening is this plan's: the patrollers follow it, and the skiers follow their closings.
   claim patrol.is_possible(area, result.schedule) and patrol.follows_plan(jobs, result.schedule)
   claim result.snapshots == skiers.until_dusk(area, result.schedule.closings)
-  claim if result.verdict is :won(_) {
-    every now in result.snapshots { everyone_has_a_way_home(area, now) }
-  }
 
-  claim if result.verdict is :won(_) {
-    every tick, now in result.snapshots { shadows_are_empty(area, tick, now) }
-  }
-
-  claim if result.verdict is :won(_) { is_deserted(area, result.snapshots[area.dusk]) }
-  claim if result.verdict is :won(_) { not has_jobs_to_place(area, jobs) }
-  claim if result.verdict is :won(_) { closes_all_in_time(area, result.schedule.closings) }
-  claim if result.verdict is :won(_) {
-    every shift in result.schedule.shifts { is_home_by_dusk(area, shift) }
-  }
-
-  // With jobs still to place, the player is told that this is no trouble, so it must hide none.
-  claim if result.verdict is :lost(_, :unfinished(_)) and has_jobs_to_place(area, jobs) {
-    (every shift in result.schedule.shifts { is_home_by_dusk(area, shift) })
-      and every tick, now in result.snapshots { skiers_are_safe(area, tick, now) }
-  }
-
-  // Whoever is called late really is, and is the topmost who is.
-  claim if result.verdict is :lost(tick, :late(lane)) {
-    tick == area.dusk
-      and not is_home_by_dusk(area, result.schedule.shifts[lane])
-      and every above in 0..lane { is_home_by_dusk(area, result.schedule.shifts[above]) }
-  }
-
-  claim if result.verdict is :lost(tick, :stranded(place)) {
-    result.snapshots[tick].at_place[place]
-      and not gets_home(area, result.snapshots[tick].stages, place)
-  }
-
+  // These two carry the promise. A plan wins just when it has no trouble, so every skier always has
+  // a way home, nobody is in a shadow, and everyone is home at dusk. Any other plan is lost at a
+  // real trouble, with none before it.
   claim (result.verdict is :won(_))
     == has_no_trouble(area, result.schedule.shifts, result.snapshots)
-
-  claim if result.verdict is :won(points) { points == minutes_open(area, result.schedule.closings) }
 
   claim if result.verdict is :lost(tick, trouble) {
     is_first_trouble(area, result.schedule.shifts, result.snapshots, tick, trouble)
   }
 
-  // The player is told that the run fills again because skiers can still reach its top.
+  // A win also has a job for every route, ends each in time, and scores the runs' open minutes.
+  claim if result.verdict is :won(_) { not has_jobs_to_place(area, jobs) }
+  claim if result.verdict is :won(_) { closes_all_in_time(area, result.schedule.closings) }
+  claim if result.verdict is :won(points) { points == minutes_open(area, result.schedule.closings) }
+
+  // The rest back up what the player is told of a loss. A run fills again because skiers can still
+  // reach its top.
   claim if result.verdict is :lost(tick, :refilled(route)) {
     area.routes[route].kind is :open_run
       and result.snapshots[tick].at_place[area.routes[route].from]
   }
 
+  // A patroller is stuck because no lift leads on.
   claim if result.verdict is :lost(_, :stuck(lane)) {
     patrol.is_cut_off(area, result.schedule.closings, result.schedule.shifts[lane])
+  }
+
+  // Of several patrollers who are late, the topmost is named.
+  claim if result.verdict is :lost(_, :late(lane)) {
+    every above in 0..lane { is_home_by_dusk(area, result.schedule.shifts[above]) }
+  }
+
+  // With jobs still to place, an unfinished route is called no trouble, so it must hide none.
+  claim if result.verdict is :lost(_, :unfinished(_)) and has_jobs_to_place(area, jobs) {
+    (every shift in result.schedule.shifts { is_home_by_dusk(area, shift) })
+      and every tick, now in result.snapshots { skiers_are_safe(area, tick, now) }
   }
 
   schedule = patrol.schedule(area, jobs)

@@ -1,18 +1,22 @@
 // Draws the plan as a lane for each patroller, under a ruler of the time.
-import extra/tui { Frame, Style }
+import extra/tui { Color, Frame, Style }
 import ./desk { Desk }
 import ./evening { Evening }
 import ./mountain { Mountain, clock_time, minutes_per_tick }
 import ./palette
 import ./patrol { Leg, Shift }
+import ./plan { Job }
 
 pub const ruler_rows = 2
 const name_columns = 6
 const ticks_after_dusk = 2
 
+// What becomes of a bar's text if the window's edge cuts it off.
+type Overflow = clip | ellipsis
+
 // A piece of a lane, with its column counted from the first tick. `job` is its route, if it's a
-// job, and `has_delay` says whether its text ends in one.
-type Bar { column: Int, text: Text, style: Style, job: Size? = none, has_delay: Bool = false }
+// job.
+type Bar { column: Int, text: Text, style: Style, job: Size? = none, overflow: Overflow = :clip }
 
 pub fn draw(edit frame: Frame, work: Desk, played: Evening) {
   area = work.stage.area
@@ -74,10 +78,9 @@ fn put_time(edit frame: Frame, column: Int, time: Str, style: Style) {
   if column >= 0 { frame.put(column, 0, time, style) }
 }
 
-// Cut off by the edge, b+15 would read as b+1 or b, so it ends in an ellipsis.
 fn put_bar(edit frame: Frame, column: Int, row: Int, bar: Bar) {
   room = Size.of(frame.columns - column) else return
-  text = if bar.has_delay { tui.truncate(bar.text, room) } else { bar.text }
+  text = if bar.overflow is :ellipsis { tui.truncate(bar.text, room) } else { bar.text }
   frame.put(column, row, text, bar.style)
 }
 
@@ -92,13 +95,9 @@ fn bars(area: Mountain, shift: Shift, tick_width: Int, selected: Size?) -> List<
     }
   )
 
-  // These are the jobs that a stuck patroller never gets to. They take no time, so a delay is
-  // written out.
   var next = column + 2
   for job in shift.jobs_left {
-    var bar = job_bar(area, job.route, next, 2, :red, selected)
-    bar.has_delay = job.wait > 0
-    if bar.has_delay { bar.text.add("+{job.wait * minutes_per_tick}") }
+    bar = unreached_bar(area, job, next, selected)
     next += bar.text.char_count()
     pieces.push(bar)
   }
@@ -122,31 +121,37 @@ fn leg_bar(area: Mountain, leg: Leg, tick_width: Int, selected: Size?) -> Bar {
       style: palette.quiet,
     }
     :close => {
-      color = if is_run { palette.run_job } else { palette.lift_job }
-      job_bar(area, leg.route, column, width, color, selected)
+      is_selected = selected == leg.route
+      short = job_label(area, leg.route, is_selected)
+      long = "{short} {area.routes[leg.route].name}"
+      Bar {
+        column,
+        text: (if long.char_count() <= width { long } else { short }).pad_end(width),
+        style: job_style(if is_run { palette.run_job } else { palette.lift_job }, is_selected),
+        job: leg.route,
+      }
     }
   }
 }
 
-fn job_bar(
-  area: Mountain,
-  route: Size,
-  column: Int,
-  width: Int,
-  color: tui.Color,
-  selected: Size?,
-) -> Bar {
-  is_selected = selected == route
-  short = "{if is_selected { "▸" } else { "▏" }}{area.key(route)}"
-  long = "{short} {area.routes[route].name}"
+// A job that a stuck patroller never reaches takes no time, so its delay is written out. If that
+// were clipped, b+15 would read as b+1 or b.
+fn unreached_bar(area: Mountain, job: Job, column: Int, selected: Size?) -> Bar {
+  is_selected = selected == job.route
+  label = job_label(area, job.route, is_selected)
   Bar {
     column,
-    text: (if long.char_count() <= width { long } else { short }).pad_end(width),
-    style: Style {
-      color: if is_selected { :usual } else { color },
-      bold: is_selected,
-      reverse: true,
-    },
-    job: route,
+    text: if job.wait > 0 { "{label}+{job.wait * minutes_per_tick}" } else { label },
+    style: job_style(palette.unreached_job, is_selected),
+    job: job.route,
+    overflow: if job.wait > 0 { :ellipsis } else { :clip },
   }
+}
+
+fn job_label(area: Mountain, route: Size, is_selected: Bool) -> Text {
+  "{if is_selected { "▸" } else { "▏" }}{area.key(route)}"
+}
+
+fn job_style(color: Color, is_selected: Bool) -> Style {
+  Style { color: if is_selected { :usual } else { color }, bold: is_selected, reverse: true }
 }

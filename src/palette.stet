@@ -11,6 +11,7 @@ pub const key = Style { color: :cyan, bold: true }
 
 pub const run_job = Color.green
 pub const lift_job = Color.cyan
+pub const unreached_job = Color.red
 
 // The map paints its own dark background, so its colors don't depend on the terminal's theme.
 pub const map_occupied = Color.rgb(255, 200, 80)

@@ -128,7 +128,8 @@ fn Scene.mark_place(
   }
 
   cell = @chart.point(area.places[place]).cell()
-  @write(edit frame, [cell], mark, Style { color, bold: true, reverse: is_stranded })
+  style = Style { color, bold: true, reverse: is_stranded }
+  @write(edit frame, [cell], mark, style, marks_trouble: is_stranded)
 }
 
 // The label has the route's key and its direction, or a cross once it's shut.
@@ -151,7 +152,7 @@ fn Scene.label_route(edit self, edit frame: Frame, area: Mountain, now: Snapshot
   })
 
   style = Style { color: route_color(now, route), bold: true, reverse: not kind.is_run }
-  @write(edit frame, spots, text, style)
+  @write(edit frame, spots, text, style, marks_trouble: now.is_refilled(route))
 }
 
 fn arrow(from: Point, to: Point) -> Str {
@@ -198,7 +199,7 @@ fn Scene.name_place(edit self, edit frame: Frame, area: Mountain, place: Size, i
   )
 
   color = if is_stranded { palette.map_trouble } else { palette.map_name }
-  @write(edit frame, spots, name, Style { color })
+  @write(edit frame, spots, name, Style { color }, marks_trouble: is_stranded)
 }
 
 // A name that touched a route's key, or another name, would be read as one word with it.
@@ -228,16 +229,23 @@ fn Scene.mark_patroller(
   cell = point.cell()
   spots = [0, 1, -1, 2, -2, 3, -3].map(across => Cell { ..cell, column: cell.column + across })
   style = Style { color: palette.map_patrol, bold: true, reverse: true }
-  @write(edit frame, spots, area.patrollers[lane].initial(), style)
+  @write(edit frame, spots, area.patrollers[lane].initial(), style, marks_trouble: false)
 }
 
 // Writes at the first of the spots that's free, or as near to the first as it can.
-fn Scene.write(edit self, edit frame: Frame, spots: [Cell], text: Str, style: Style) {
+fn Scene.write(
+  edit self,
+  edit frame: Frame,
+  spots: [Cell],
+  text: Str,
+  style: Style,
+  marks_trouble: Bool,
+) {
   width = text.char_count()
   start = spots.first_where(spot => @has_room(spot, width)) else @nearest_room(spots[0], width)
 
   // Red is hard to read against the sky, so trouble is always written on ink.
-  is_on_ink = style.reverse or style.color == palette.map_trouble
+  is_on_ink = style.reverse or marks_trouble
   for offset, char in text.char_list() {
     cell = Cell { ..start, column: start.column + offset }
     background = if is_on_ink { palette.map_ink } else { @background(cell) }

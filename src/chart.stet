@@ -1,6 +1,6 @@
 // The geometry of the map: where places, routes and the skyline fall in a frame of some size.
 import math { pi, tau }
-import ./dots { columns_per_cell, rows_per_cell }
+import ./dots { Cell, Dot, columns_per_cell, rows_per_cell }
 import ./mountain { Mountain, Place, Route }
 
 // These margins, in cells, leave room for names.
@@ -16,25 +16,19 @@ const ridge_height = 5.5
 const least_aspect = 1.6
 const most_aspect = 2.0
 
-pub data Cell { column: Int, row: Int }
-
 // A position in dots, which are roughly square.
 pub data Point { x: F64, y: F64 }
 
 pub data Chart { columns: Size, rows: Size }
 
-pub fn Point.dot(self) -> (Int, Int) {
-  (@x.floor().to_int() else panic("x is finite"), @y.floor().to_int() else panic("y is finite"))
+pub fn Point.dot(self) -> Dot {
+  Dot {
+    x: @x.floor().to_int() else panic("x is finite"),
+    y: @y.floor().to_int() else panic("y is finite"),
+  }
 }
 
-pub fn Point.cell(self) -> Cell {
-  (x, y) = @dot()
-  Cell { column: x.floor_div(columns_per_cell), row: y.floor_div(rows_per_cell) }
-}
-
-pub fn Cell.dots_from(self, other: Cell) -> Int {
-  (@column - other.column).abs() * columns_per_cell + (@row - other.row).abs() * rows_per_cell
-}
+pub fn Point.cell(self) -> Cell { @dot().cell() }
 
 pub fn Chart.point(self, place: Place) -> Point {
   column = side_margin + place.east * @width() / 100

@@ -7,28 +7,40 @@ pub const rows_per_cell = 4
 const blank_braille = 0x2800
 const dot_bits: [[u8; 2]; 4] = [[0x01, 0x08], [0x02, 0x10], [0x04, 0x20], [0x40, 0x80]]
 
-// A cell has one color, which is that of the last dot drawn in it.
-data Cell { bits: u8 = 0, color: Color = :usual }
+// These two are positions, counted from the top left: of a character, and of one of its dots.
+pub data Cell { column: Int, row: Int }
+pub data Dot { x: Int, y: Int }
 
-pub type Dots { cells: Map<(Int, Int), Cell> = Map() }
+// The dots that are drawn in a cell. They have one color, which is that of the last.
+data Pattern { bits: u8 = 0, color: Color = :usual }
+
+pub type Dots { patterns: Map<Cell, Pattern> = Map() }
+
+pub fn Dot.cell(self) -> Cell {
+  Cell { column: @x.floor_div(columns_per_cell), row: @y.floor_div(rows_per_cell) }
+}
+
+pub fn Cell.dots_from(self, other: Cell) -> Int {
+  (@column - other.column).abs() * columns_per_cell + (@row - other.row).abs() * rows_per_cell
+}
 
 pub fn Dots.new() -> Dots { Dots {} }
 
-pub fn Dots.add(edit self, x: Int, y: Int, color: Color) {
-  edit cell =
-    @cells.get_or_insert((x.floor_div(columns_per_cell), y.floor_div(rows_per_cell)), Cell {})
-  cell.bits |= dot_bits[y.floor_mod(rows_per_cell)][x.floor_mod(columns_per_cell)]
-  cell.color = color
+pub fn Dots.add(edit self, dot: Dot, color: Color) {
+  edit pattern = @patterns.get_or_insert(dot.cell(), Pattern {})
+  pattern.bits |= dot_bits[dot.y.floor_mod(rows_per_cell)][dot.x.floor_mod(columns_per_cell)]
+  pattern.color = color
 }
 
-pub fn Dots.at(self, column: Int, row: Int) -> (Char, Color)? {
-  cell = try @cells.get((column, row))
-  (Char.of(blank_braille + u32(cell.bits)) else panic("all 256 patterns exist"), cell.color)
+pub fn Dots.at(self, cell: Cell) -> (Char, Color)? {
+  pattern = try @patterns.get(cell)
+  (Char.of(blank_braille + u32(pattern.bits)) else panic("all 256 patterns exist"), pattern.color)
 }
 
 test "dots in one cell make one character" {
   var dots = Dots.new()
-  dots.add(2, 4, :red)
-  dots.add(3, 7, :blue)
-  expect dots.at(1, 1) == ('⢁', :blue) and dots.at(0, 0) is none
+  dots.add(Dot { x: 2, y: 4 }, :red)
+  dots.add(Dot { x: 3, y: 7 }, :blue)
+  expect dots.at(Cell { column: 1, row: 1 }) == ('⢁', :blue)
+  expect dots.at(Cell { column: 0, row: 0 }) is none
 }

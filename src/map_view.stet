@@ -1,7 +1,7 @@
 // Draws the mountain at one tick: where skiers could be, what's shut, and where the patrollers are.
 import extra/tui { Color, Frame, Style }
-import ./chart { Cell, Chart, Point }
-import ./dots { Dots, rows_per_cell }
+import ./chart { Chart, Point }
+import ./dots { Cell, Dots, rows_per_cell }
 import ./evening { Evening, stranded_places }
 import ./mountain { Mountain, village }
 import ./palette
@@ -71,8 +71,7 @@ fn Scene.trace_routes(edit self, now: Snapshot) {
       if now.is_occupied(route) != is_occupied { continue }
       color = route_color(now, route)
       for step, point in track {
-        (x, y) = point.dot()
-        if is_occupied or step % 3 == 0 { @lines.add(x, y, color) }
+        if is_occupied or step % 3 == 0 { @lines.add(point.dot(), color) }
       }
     }
   }
@@ -83,7 +82,7 @@ fn Scene.draw_landscape(self, edit frame: Frame) {
     for column in 0..frame.columns {
       cell = Cell { column, row }
       background = @background(cell)
-      if @lines.at(column, row) is some((dots, color)) {
+      if @lines.at(cell) is some((dots, color)) {
         frame.put(column, row, "{dots}", Style { color, background })
       } else {
         style = Style { color: palette.ground(@percent_down(cell)), background: @sky(cell) }
@@ -194,7 +193,7 @@ fn Scene.name_place(edit self, edit frame: Frame, area: Mountain, place: Size, i
   spots.sort_by(
     spot => (
       @runs_into_a_word(spot, width),
-      cells_of(spot, width).count(each => @lines.at(each.column, each.row) is not none),
+      cells_of(spot, width).count(each => @lines.at(each) is not none),
     )
   )
 

@@ -1,6 +1,7 @@
 // The sizes of the map, a way to draw it, and what has to be true of any mountain's.
 import extra/tui { Frame }
-import ./chart { Cell, Chart }
+import ./chart { Chart }
+import ./dots { Cell }
 import ./evening { Evening }
 import ./map_view
 import ./mountain { Mountain }

@@ -21,6 +21,10 @@ pub data Point { x: F64, y: F64 }
 
 pub data Chart { columns: Size, rows: Size }
 
+// A route's line on one map. It goes `across` and `down`, with ends that are `length` dots apart.
+// On the smallest map, its middle is `bow` times that length to its left.
+data Curve { from: Point, across: F64, down: F64, length: F64, bow: F64, stretch: F64 }
+
 pub fn Point.dot(self) -> Dot {
   Dot {
     x: @x.floor().to_int() else panic("x is finite"),
@@ -50,32 +54,44 @@ fn Chart.stretch(self) -> F64 {
 
 // Returns points about a dot apart, from a route's start to its end. A run weaves, and a lift
 // doesn't.
-//
-// A route's bend was chosen to clear the other places on the smallest map. So on a map of another
-// shape its bow is stretched just as the places are, and passes each of them on the same side.
 pub fn Chart.track(self, area: Mountain, route: Route) -> List<Point> {
+  line = @curve(area, route)
+  steps = line.steps()
+  List.filled_by(steps + 1, step => {
+    share = F64(step) / F64(steps)
+    @keep_inside(line.point(share, if route.kind.is_run { line.weave(share) } else { 0.0 }))
+  })
+}
+
+fn Chart.curve(self, area: Mountain, route: Route) -> Curve {
   (from, to) = (@point(area.places[route.from]), @point(area.places[route.to]))
   (across, down) = (to.x - from.x, to.y - from.y)
   length = max((across * across + down * down).sqrt(), 1.0)
-  (bow, stretch) = (F64(route.bend) / 100.0, @stretch())
+  Curve { from, across, down, length, bow: F64(route.bend) / 100.0, stretch: @stretch() }
+}
 
-  // The further that stretching moves the bow's middle, the more points its line needs.
-  moved = bow.abs() * (down * stretch - down).hypot(across / stretch - across)
-  steps = (length + pi * moved).ceil().to_int() else panic("the length is finite")
-  List.filled_by(steps + 1, step => {
-    share = F64(step) / F64(steps)
-    weave = if route.kind.is_run {
-      turn_width * (tau * share * length / turn_length).sin()
-    } else {
-      0.0
-    }
+// Returns the point that's this share of the way along, and `aside` dots further to the left. That
+// and the bow both swell from nothing at the ends, so that the line meets its places.
+//
+// A route's bend was chosen to clear the other places on the smallest map. So on a map of another
+// shape its bow is stretched just as the places are, and passes each of them on the same side.
+fn Curve.point(self, share: F64, aside: F64) -> Point {
+  swell = (pi * share).sin()
+  Point {
+    x: @from.x + @across * share + @down * ((@bow * @stretch + aside / @length) * swell),
+    y: @from.y + @down * share - @across * ((@bow / @stretch + aside / @length) * swell),
+  }
+}
 
-    swell = (pi * share).sin()
-    @keep_inside(Point {
-      x: from.x + across * share + down * ((bow * stretch + weave / length) * swell),
-      y: from.y + down * share - across * ((bow / stretch + weave / length) * swell),
-    })
-  })
+// Returns how many dots to the left a skier's turns have taken them, this share of the way along.
+fn Curve.weave(self, share: F64) -> F64 { turn_width * (tau * share * @length / turn_length).sin() }
+
+// There's a step for each dot of length, and more if stretching has moved the bow's middle. It
+// moves each point by `moved * sin(pi * share)`, whose steepest slope is `pi * moved`. So that many
+// more steps keep the points as close as they'd be with no stretch.
+fn Curve.steps(self) -> Int {
+  moved = @bow.abs() * (@down * @stretch - @down).hypot(@across / @stretch - @across)
+  (@length + pi * moved).ceil().to_int() else panic("the length is finite")
 }
 
 // The margins don't grow with the map. A route that would bow past the edge runs along it instead.

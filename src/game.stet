@@ -7,17 +7,24 @@ import ./resort
 // The known plan has a desk of its own, so that it leaves the player's plan and score alone.
 pub type Screen = menu | asking_number(digits: Text) | planning | known_plan(Desk)
 
-// The menu has a row for each of the eight `desks`, and below those one for each of the `labels`.
-// A numbered mountain gets its desk when it's first chosen, and keeps it.
+// A row of the menu. There's one for each of the eight, and below those one for each grade.
+pub type Row = one_of_eight(index: Size) | numbered(level: Grade)
+
+// `desks` are those of the eight, and `labels` has the number that each grade's row is on. A
+// numbered mountain gets its desk when it's first chosen, and keeps it.
 pub type Game {
   pub readonly desks: List<Desk>,
   pub readonly labels: List<Label>,
   pub readonly numbered_desks: Map<Label, Desk> = Map(),
-  pub readonly chosen: Size = 0,
+  pub readonly chosen: Row = :one_of_eight(0),
   pub screen: Screen = :menu,
   pub is_help_open: Bool = false,
   pub is_asking_to_quit: Bool = false,
-} where chosen < desks.size + labels.size
+}
+  where match chosen {
+    :one_of_eight(index) => index < desks.size
+    :numbered(level) => Int(level) < labels.size
+  }
   // Going from one mountain to another leaves every desk as it was.
   claim every method except [desk] {
     @desks == old @desks and every label: Label {
@@ -43,26 +50,35 @@ pub fn Game.new() -> Game {
 }
 
 // Returns none on the eight.
-pub fn Game.label(self) -> Label? { @labels.get(@chosen - @desks.size) }
+pub fn Game.label(self) -> Label? {
+  if @chosen is :numbered(level) { @labels[Int(level)] } else { none }
+}
 
 pub fn Game.desk(self) -> edit Desk {
-  if @label() is some(label) {
-    @numbered_desks.get(label) else panic("choosing a mountain gives it a desk")
-  } else {
-    @desks[@chosen]
+  match @chosen {
+    :one_of_eight(index) => @desks[index]
+    :numbered(level) =>
+      @numbered_desks.get(@labels[Int(level)]) else panic("choosing a mountain gives it a desk")
   }
 }
 
-// After the last row comes the first.
-pub fn Game.choose_next(edit self, step: Int) {
-  @chosen = (@chosen + step).floor_mod(@desks.size + @labels.size)
+fn Game.rows(self) -> List<Row> {
+  List.filled_by(@desks.size, index => Row.one_of_eight(index))
+    + Grade.all.map(level => Row.numbered(level))
+}
+
+// Moves down the menu, or up it. After the last row comes the first.
+pub fn Game.step_row(edit self, step: Int) {
+  rows = @rows()
+  position = rows.find(@chosen) else panic("the chosen row is in the menu")
+  @chosen = rows[(position + step).floor_mod(rows.size)]
   @set_up_desk()
 }
 
 // This does nothing on the eight.
 pub fn Game.choose_number(edit self, number: Number) {
-  if @label() is none { return }
-  @labels[@chosen - @desks.size].number = number
+  :numbered(level) = @chosen else return
+  @labels[Int(level)].number = number
   @set_up_desk()
 }
 
@@ -70,9 +86,12 @@ pub fn Game.step_number(edit self, step: Int) {
   if @label() is some(label) { @choose_number(label.number_after(step)) }
 }
 
-// Goes to the grade's next number, or round the eight.
-pub fn Game.next_mountain(edit self) {
-  if @label() is none { @chosen = (@chosen + 1) % @desks.size } else { @step_number(1) }
+// This is the `n` key. It goes round the eight, or to the grade's next number.
+pub fn Game.play_next_mountain(edit self) {
+  match @chosen {
+    :one_of_eight(index) => @chosen = :one_of_eight((index + 1) % @desks.size)
+    :numbered(_) => @step_number(1)
+  }
 }
 
 fn Game.set_up_desk(edit self) {

@@ -16,11 +16,11 @@ test "a desk holds just what was done on its own mountain" (start: Grade, action
   set_time_limit(120s)  // It builds a mountain at each step.
   var state = Game.new(), history = Map<Text, List<Action>>()
   var row = 8 + Int(start), numbers = [1, 1, 1]
-  state.choose_next(row)
+  state.step_row(row)
   for action in actions {
     match action {
       :row(step) => {
-        state.choose_next(step)
+        state.step_row(step)
         row = (row + step + 11) % 11
       }
       :step(step) => {
@@ -35,7 +35,7 @@ test "a desk holds just what was done on its own mountain" (start: Grade, action
         if row >= 8 { numbers[row - 8] = number }
       }
       :next => {
-        state.next_mountain()
+        state.play_next_mountain()
         if row >= 8 { numbers[row - 8] = numbers[row - 8] % 9999 + 1 } else { row = (row + 1) % 8 }
       }
       :change(_) | :solve => work_on(edit state.desk(), action)
@@ -56,13 +56,13 @@ test "a desk holds just what was done on its own mountain" (start: Grade, action
 
 test "a best score stays with its own grade and number" {
   var state = Game.new()
-  state.choose_next(8)
+  state.step_row(8)
   work_on(edit state.desk(), :solve)
-  state.next_mountain()
+  state.play_next_mountain()
   expect state.desk().best is none
-  state.choose_next(1)
+  state.step_row(1)
   expect state.label() == Label { level: :red, number: 1 } and state.desk().best is none
-  state.choose_next(-1)
+  state.step_row(-1)
   state.choose_number(1)
   expect state.desk().best == state.desk().stage.par and state.stars() == 0
 }

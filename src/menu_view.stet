@@ -24,8 +24,8 @@ pub fn show(edit state: Game) {
   if is_numbered { keys.extend([("←→", "number"), ("#", "type a number")]) }
   key_help.show(keys + [("enter", "play"), ("?", "how to play"), ("q", "quit")])
 
-  if ui.is_pressed(:up) { state.choose_next(-1) }
-  if ui.is_pressed(:down) { state.choose_next(1) }
+  if ui.is_pressed(:up) { state.step_row(-1) }
+  if ui.is_pressed(:down) { state.step_row(1) }
   if ui.is_pressed(:left) { state.step_number(-1) }
   if ui.is_pressed(:right) { state.step_number(1) }
   if is_numbered and ui.is_pressed(:char('#')) { state.screen = :asking_number("") }
@@ -77,11 +77,12 @@ fn draw(state: Game, message: Str) {
 
 fn mountain_list(state: Game) {
   for index, work in state.desks {
-    mountain_row(work.stage.area.name, work, index == state.chosen)
+    mountain_row(work.stage.area.name, work, state.chosen == :one_of_eight(index))
   }
 
   for label in state.labels {
-    mountain_row(label.name(), state.numbered_desks.get(label), state.label() == label)
+    is_chosen = state.chosen == :numbered(label.level)
+    mountain_row(label.name(), state.numbered_desks.get(label), is_chosen)
   }
 
   ui.label("")

@@ -49,7 +49,7 @@ fn planning(edit state: Game) {
     state.screen = :known_plan(Desk.with_known_plan(state.desk().stage))
   }
 
-  if ui.is_pressed(:char('n')) { state.next_mountain() }
+  if ui.is_pressed(:char('n')) { state.play_next_mountain() }
   if is_leaving() { state.screen = :menu }
 }
 

@@ -4,8 +4,15 @@ import ./desk { Desk }
 import ./grade { Grade, Label, Number }
 import ./resort
 
-// The known plan has a desk of its own, so that it leaves the player's plan and score alone.
-pub type Screen = menu | asking_number(digits: Text) | planning | known_plan(Desk)
+// What's showing. The known plan has a desk of its own, so that it leaves the player's plan and
+// score alone. The help and the question about quitting each cover the screen that they go back to.
+pub type Screen =
+  | menu
+  | asking_number(digits: Text)
+  | planning
+  | known_plan(Desk)
+  | help(covered: Screen)
+  | asking_to_quit(covered: Screen)
 
 // A row of the menu. There's one for each of the eight, and below those one for each grade.
 pub type Row = one_of_eight(index: Size) | numbered(level: Grade)
@@ -18,8 +25,6 @@ pub type Game {
   pub readonly numbered_desks: Map<Label, Desk> = Map(),
   pub readonly chosen: Row = :one_of_eight(0),
   pub screen: Screen = :menu,
-  pub is_help_open: Bool = false,
-  pub is_asking_to_quit: Bool = false,
 }
   where match chosen {
     :one_of_eight(index) => index < desks.size
@@ -97,6 +102,11 @@ pub fn Game.play_next_mountain(edit self) {
 fn Game.set_up_desk(edit self) {
   label = @label() else return
   if not @numbered_desks.has(label) { @numbered_desks[label] = Desk.new(builder.build(label)) }
+}
+
+// Closes the help, or the question about quitting.
+pub fn Game.uncover_screen(edit self) {
+  if @screen is :help(covered) | :asking_to_quit(covered) { @screen = covered }
 }
 
 // Only the eight count.

@@ -5,7 +5,11 @@ import ./key_help
 import ./palette
 
 pub fn quit_or_ask(edit state: Game) {
-  if state.has_something_to_lose() { state.is_asking_to_quit = true } else { ui.quit() }
+  if state.has_something_to_lose() {
+    state.screen = :asking_to_quit(state.screen)
+  } else {
+    ui.quit()
+  }
 }
 
 // The window may be of any size, so this has no border, and its lines wrap.
@@ -17,6 +21,6 @@ pub fn show(edit state: Game) {
 
   if ui.is_pressed(:char('y')) { ui.quit() }
   if ui.is_pressed(:char('n')) or ui.is_pressed(:char('q')) or ui.is_pressed(:escape) {
-    state.is_asking_to_quit = false
+    state.uncover_screen()
   }
 }

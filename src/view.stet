@@ -14,19 +14,25 @@ pub fn show(edit state: Game) {
   // Nothing is saved, so no screen may end the game by itself while the player has work in it.
   claim before ui.quit() {
     not (old state).has_something_to_lose()
-      or ((old state).is_asking_to_quit and ui.is_pressed(key: :char('y')) returned true)
+      or ((old state).screen is :asking_to_quit(_) and ui.is_pressed(key: :char('y')) returned true)
   }
 
-  if state.is_asking_to_quit { return quit_view.show(edit state) }
   ui.with_size((columns, rows) => {
-    if columns < min_columns or rows < min_rows { return ask_for_room(edit state) }
-    if state.is_help_open { return help(edit state) }
-    if ui.is_pressed(:char('?')) { state.is_help_open = true }
+    // The question about quitting is the only screen that fits a window of any size.
+    is_too_small = columns < min_columns or rows < min_rows
+    if is_too_small and state.screen is not :asking_to_quit(_) { return ask_for_room(edit state) }
+
+    if state.screen is not :help(_) | :asking_to_quit(_) and ui.is_pressed(:char('?')) {
+      state.screen = :help(state.screen)
+    }
+
     match state.screen {
       :menu => menu_view.show(edit state)
       :asking_number(digits) => menu_view.ask_for_number(edit state, digits)
       :planning => planning(edit state)
       :known_plan(_) => known_plan(edit state)
+      :help(_) => help(edit state)
+      :asking_to_quit(_) => quit_view.show(edit state)
     }
   })
 }
@@ -38,9 +44,7 @@ fn ask_for_room(edit state: Game) {
 
 fn help(edit state: Game) {
   help_view.show()
-  if is_leaving() or ui.is_pressed(:char('?')) or ui.is_pressed(:enter) {
-    state.is_help_open = false
-  }
+  if is_leaving() or ui.is_pressed(:char('?')) or ui.is_pressed(:enter) { state.uncover_screen() }
 }
 
 fn planning(edit state: Game) {

@@ -39,7 +39,7 @@ pub fn build(label: Label) -> Puzzle {
     names.give(edit rng, edit area)
     known_plan = polish.improve(area, first_plan) else continue
     if is_tight(area, known_plan) {
-      return puzzle.around(area, far_valley_warning(area), known_plan)
+      return puzzle.from_plan(area, far_valley_warning(area), known_plan)
     }
   }
 }

@@ -14,13 +14,14 @@ pub type Puzzle {
 }
   claim play_out(@area, @known_plan).verdict == :won(@par)
 
-// The eight puzzles are constants, so a known plan that loses stops the build.
-pub fn Puzzle.new(take area: Mountain, lesson: Str, lanes: [Str]) -> Puzzle {
+// The known plan is text, as `plan.written` reads it. The eight puzzles are constants that are made
+// this way, so a known plan that loses stops the build.
+pub fn from_written_plan(take area: Mountain, lesson: Str, lanes: [Str]) -> Puzzle {
   known_plan = plan.written(area, lanes)
-  around(area, lesson, known_plan)
+  from_plan(area, lesson, known_plan)
 }
 
-pub fn around(take area: Mountain, lesson: Str, take known_plan: Plan) -> Puzzle {
+pub fn from_plan(take area: Mountain, lesson: Str, take known_plan: Plan) -> Puzzle {
   :won(par) = play_out(area, known_plan).verdict else panic("{area.name}'s known plan loses")
   Puzzle { area, lesson, known_plan, par }
 }

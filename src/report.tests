@@ -4,7 +4,7 @@ import ./plan
 import ./resort
 
 test "a score above par says so" {
-  stage = Puzzle(resort.larch_hill(), "", ["1ba"])
+  stage = puzzle.from_written_plan(resort.larch_hill(), "", ["1ba"])
   jobs = plan.written(stage.area, ["1b.a"])
   expect verdict(stage, jobs, play_out(stage.area, jobs)).text
     == "Everyone is home! ★★★  Score 35. That beats par!"

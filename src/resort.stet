@@ -3,42 +3,42 @@ import ./mountain { Mountain, Patroller, Place, Route, Ticks, village }
 import ./puzzle { Puzzle }
 
 pub const puzzles: List<Puzzle> = [
-  Puzzle(
+  puzzle.from_written_plan(
     larch_hill(),
     "Close the lift first, or skiers will follow you down. Press 1 to ride its last chair up, then each run's letter, from the top down, to sweep it.",
     ["..1ba"],
   ),
-  Puzzle(
+  puzzle.from_written_plan(
     goat_rock(),
     "A sweep shuts a run's gate, if it has one, so that run stays clear. Do those early, while the lifts can still take you back up.",
     [".a2db1c"],
   ),
-  Puzzle(
+  puzzle.from_written_plan(
     twin_bowls(),
     "Two runs leave the top, and neither has a gate. Get both patrollers up there before the lifts stop. Use ↑ ↓ to choose a lane, and + to delay a job.",
     [".1.....ac", "2.bd"],
   ),
-  Puzzle(
+  puzzle.from_written_plan(
     wrong_valley(),
     "Nobody can ski home from Nowhere. Keep its way out turning until every run into that valley is shut and swept.",
     ["...cd2a", "1.b3"],
   ),
-  Puzzle(
+  puzzle.from_written_plan(
     north_face(),
     "A run marked ◐ ices over when its shadow falls, and has to be empty by then. This one has no gate, so the whole summit must close early.",
     ["12.......bd", "..a3ce"],
   ),
-  Puzzle(
+  puzzle.from_written_plan(
     sky_bridge(),
     "A linking lift joins two valleys, and each direction has its own last chair. It's a short cut for your patrollers, and for skiers too.",
     ["54...de", ".1.3cb2a"],
   ),
-  Puzzle(
+  puzzle.from_written_plan(
     three_valleys(),
     "The sun leaves both side valleys early. Whoever sweeps Cold Gully has only the Glen Tow to get out by, so let them close it.",
     ["5....ef", "126c.3.ba", ".4.d"],
   ),
-  Puzzle(
+  puzzle.from_written_plan(
     last_chair_down(),
     "The whole range is yours to close, with five minutes to spare. Blue Hour ices over early and has no gate, so work back from there.",
     ["46..b", ".1..ef7.3a", ".c25dg"],

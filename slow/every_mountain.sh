@@ -1,5 +1,5 @@
 #!/bin/sh
-# Checks the ticket's promises on all 29,997 numbered mountains, where the gate tries only some.
+# Checks all 29,997 numbered mountains against src/promises.tests, where the gate tries only some.
 # Run it from the project's top. It works on a copy, since the gate would run any test kept here.
 set -e
 copy=$(mktemp -d)

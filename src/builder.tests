@@ -2,7 +2,7 @@ import ./edits
 import ./grade { max_number }
 import ./promises
 
-test "any grade and number gives a mountain that keeps the ticket's promises" (label: Label) {
+test "any grade and number gives a mountain that keeps all its promises" (label: Label) {
   set_time_limit(120s)  // It plays out every plan that's one edit from the known one.
   promises.expect_all_kept(label, build(label))
 }

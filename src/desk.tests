@@ -168,7 +168,8 @@ test "a lane that begins with all of its known jobs gets no hint, whatever comes
   expect work == before
 }
 
-// The ticket's rule, on lanes that are plain lists. Returns the cursor, or none if there's no hint.
+// README.md's rule for `H`, on lanes that are plain lists. Returns the cursor, or none if there's
+// no hint.
 fn model_hint(edit lanes: List<List<Job>>, lane: Size, known: [Job]) -> Cursor? {
   if lanes[lane].first_items(known.size) == known { return none }
   var agreed = 0
